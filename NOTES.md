@@ -1,0 +1,28 @@
+# Notes
+
+## Open questions
+SPEC.md is silent on these. Each has the answer that the service gives today.
+
+- **Can a valve be stuck closed, as well as open?** Yes, and the crew has to say which. One that's
+  stuck open widens the shutdown. One that's stuck closed still holds water back, and whoever is
+  behind it stays dry after the repair.
+- **What if no valves can isolate a leak?** The leak is recorded, with the reservoirs that feed it
+  and the stuck valves to mend, and has no closing list. Valves that it had already closed stay
+  closed, since its crew may be in the trench.
+- **Should a shutdown shrink when a stuck valve is mended?** It doesn't, so that no water is let in
+  beside a crew at work. To narrow one, report the leak again, close the new list, and then finish
+  the first repair.
+- **Who is affected by one repair among several?** Those whom it would leave dry by itself, and
+  those who would have water but for it. Someone who is cut off twice over by combinations of
+  repairs may be on no repair's list, so tankers should be planned from the network's outage.
+- **When is a valve closed?** From the moment that it's listed. Crews don't confirm each valve.
+
+## Rules that must always hold
+1. Once I've closed the listed valves, no water can get from any reservoir to my leak.
+2. I'm never told to close a valve that's stuck open, or that a leak can't be isolated when it can.
+3. Finishing one repair never reopens a valve that another active repair needs closed.
+4. Everyone who loses supply is named, even if it takes two shutdowns together to cut them off, and
+   nobody who still has water is.
+5. A household that is dry under several shutdowns counts once.
+6. A leak's first closing list leaves no tap dry that another safe choice of valves would spare.
+7. Only engineers change a network, and only crews and engineers report on it.
