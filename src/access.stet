@@ -1,12 +1,15 @@
 // Who is calling, and which rows they may reach. A statement takes each table from one of these
 // functions, and those that allow a write ask for a caller whose role may make it.
 
+import error
 import json { Json }
 import keys
 import sql { Row }
 import server/auth
+import server/db { Tx }
 import server/http { SignedIn, Staff }
 import server/tables
+import server/verbs
 
 // ## Callers
 
@@ -14,6 +17,12 @@ import server/tables
 pub type Role = planner | crew | engineer | admin
 pub Role is Json
 pub Role is Row
+
+const engineer_rank = 2
+expect engineer_rank == Int(Role.engineer)
+
+// A caller who has that role, or a higher one.
+pub type Engineer = verbs.HasRole<Text, engineer_rank>
 
 // The first migration adds this account, which is an admin.
 const admin_id: Str = "1"
@@ -54,3 +63,61 @@ pub type Networks {}
 Networks is tables.Shared { name = "network" }
 
 pub fn networks(_: SignedIn<Text>) -> sql.Rows<Networks> { Networks.rows().read_only() }
+
+// ## One network
+// Every change to a network starts by locking its row, so changes take turns, and each one sees all
+// that came before it. Only a Locked gives rows that can be written.
+
+pub check Network { pub readonly id: Int }
+pub check Locked { pub readonly network: Network }
+
+data NamedNetwork { id: Int, name: Text }
+NamedNetwork is Row { keyed_by = ["name"] }
+
+pub fn find_network(edit tx: Tx, _: SignedIn<Text>, name: Str) -> Network {
+  Network { id: error.found(tx.find<NamedNetwork>(Networks.rows(), name)).id }
+}
+
+// Adds the network if it's new, and returns whether it was.
+pub fn lock_or_add_network(edit tx: Tx, _: Engineer, name: Str) -> (Locked, Bool) {
+  added = tx.execute_and_count(
+    "insert into {Networks.rows()} (name) values ({name}) on conflict (name) do nothing"
+  )
+  (lock(edit tx, name), added == 1)
+}
+
+fn lock(edit tx: Tx, name: Str) -> Locked {
+  found = error.found(tx.find_for_update<NamedNetwork>(Networks.rows(), name))
+  Locked { network: Network { id: found.id } }
+}
+
+// The tables whose rows belong to a network.
+pub type Nodes {}
+pub type Mains {}
+pub type Valves {}
+pub type Customers {}
+
+Nodes is tables.Shared { name = "node" }
+Mains is tables.Shared { name = "main" }
+Valves is tables.Shared { name = "valve" }
+Customers is tables.Shared { name = "customer" }
+
+fn Network.rows<T: tables.Shared>(self) -> sql.Rows<T> {
+  T.rows().where("network_id = {@id}").read_only()
+}
+
+pub fn Network.nodes(self) -> sql.Rows<Nodes> { @rows<Nodes>() }
+pub fn Network.mains(self) -> sql.Rows<Mains> { @rows<Mains>() }
+pub fn Network.valves(self) -> sql.Rows<Valves> { @rows<Valves>() }
+pub fn Network.customers(self) -> sql.Rows<Customers> { @rows<Customers>() }
+
+type Writable<T> = sql.Writable<T, sql.Everyone>
+
+fn Locked.rows<T: tables.Shared>(self) -> Writable<T> {
+  T.rows().restrict_to("network_id = {@network.id}")
+}
+
+pub fn Locked.nodes(self) -> Writable<Nodes> { @rows<Nodes>() }
+pub fn Locked.mains(self) -> Writable<Mains> { @rows<Mains>() }
+pub fn Locked.valves(self) -> Writable<Valves> { @rows<Valves>() }
+pub fn Locked.customers(self) -> Writable<Customers> { @rows<Customers>() }

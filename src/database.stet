@@ -25,5 +25,40 @@ pub Migrations is db.Schema {
       "create_network",
       "create table network (id bigserial primary key, name text not null unique)",
     ),
+    // Ids sort by their bytes, so that lists come in the same order on every database.
+    db.step(
+      "create_layout",
+      """
+        create table node (
+          network_id bigint not null references network,
+          id text collate "C" not null,
+          is_reservoir boolean not null,
+          primary key (network_id, id));
+        create table main (
+          network_id bigint not null,
+          id text collate "C" not null,
+          from_node text collate "C" not null,
+          to_node text collate "C" not null check (to_node <> from_node),
+          primary key (network_id, id),
+          foreign key (network_id, from_node) references node,
+          foreign key (network_id, to_node) references node);
+        create index main_by_from_node on main (network_id, from_node);
+        create index main_by_to_node on main (network_id, to_node);
+        create table valve (
+          network_id bigint not null,
+          id text collate "C" not null,
+          main text collate "C" not null,
+          node text collate "C" not null,
+          primary key (network_id, id),
+          unique (network_id, main, node),
+          foreign key (network_id, main) references main);
+        create table customer (
+          network_id bigint not null references network,
+          id text collate "C" not null,
+          kind text not null check (kind in ('household', 'priority_site')),
+          mains text[] not null,
+          primary key (network_id, id))
+        """,
+    ),
   ]
 }

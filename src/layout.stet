@@ -20,8 +20,14 @@ pub type Name = Text
 
 pub data Main is Json { id: Name, from: Name, to: Name }
 
+pub Main is Row {
+  from as "from_node"
+  to as "to_node"
+}
+
 // `at` is the node at whose end of the main the valve sits.
 pub data Valve is Json { id: Name, main: Name, at: Name }
+pub Valve is Row { at as "node" }
 
 // A priority site, such as a clinic, needs a tanker when it's dry.
 pub type CustomerKind = household | priority_site
@@ -31,7 +37,7 @@ pub CustomerKind is Row
 type Connections = List<Name> where 1 <= it.size <= 8, "must have 1 to 8 mains"
 
 // A customer has water as long as any one of their mains does.
-pub data Customer is Json { id: Name, kind: CustomerKind, mains: Connections }
+pub data Customer is Json, Row { id: Name, kind: CustomerKind, mains: Connections }
 
 type Reservoirs = List<Name> where 1 <= it.size <= 1_000, "must have 1 to 1,000 items"
 type Junctions = List<Name> where it.size <= 50_000, "must have at most 50,000 items"

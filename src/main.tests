@@ -2,30 +2,18 @@
 import json
 import keys { FakeKeys }
 import server/db { Schema }
-import server/scenarios { TestClient, anonymous, as_user }
+import server/scenarios { TestClient, anonymous }
 import server/test_db
+import ./clients { add_user, admin, admin_token }
+import ./sample
 
 with scenarios
-
-const admin_token: Str = "the admin's token for tests"
 
 // The test database accepts any client, so its password is empty.
 with Keys, KeyChecks =
   FakeKeys.with_keys([("DATABASE_URL", "".bytes), ("ADMIN_TOKEN", admin_token.bytes)])
 
 fn with_server(scene: fn()) { test_db.run(main, database.Migrations.steps, scene) }
-
-fn with_token(name: Str, token: Str) -> TestClient {
-  as_user(name).with_header("authorization", "Bearer {token}")
-}
-
-fn admin() -> TestClient { with_token("admin", admin_token) }
-
-fn add_user(name: Str, role: Role) -> TestClient {
-  body = json.object().text("name", name).text("role", role.name).finish()
-  id = admin().post("/accounts", body).int_at("id")
-  with_token(name, admin().post("/accounts/{id}/token", "").text_at("token"))
-}
 
 test "only an admin hands out tokens, and a new token ends the last one" {
   with_server(() => {
@@ -35,5 +23,35 @@ test "only an admin hands out tokens, and a new token ends the last one" {
     expect ann.post("/accounts/2/token", "").status() == 403
     expect admin().post("/accounts/2/token", "").status() == 201
     expect ann.get("/networks").status() == 401
+  })
+}
+
+// ## Networks
+
+test "a network reads back as it was entered, and can be replaced" {
+  with_server(() => {
+    (ann, ring) = (add_user("ann", :engineer), sample.ring())
+    expect ann.get("/networks/town").status() == 404
+    expect ann.put("/networks/town", json.encode(ring)).status() == 201
+    expect ann.put("/networks/other", json.encode(ring)).status() == 201
+    expect ann.get("/networks").json_at("items") == `[{"name":"other"},{"name":"town"}]`
+    expect ann.get("/networks/town").body == json.encode(ring)
+
+    var smaller = copy ring
+    _ = smaller.valves.pop()
+    _ = smaller.customers.pop()
+    expect ann.put("/networks/town", json.encode(smaller)).status() == 204
+    expect ann.get("/networks/town").body == json.encode(smaller)
+    expect ann.get("/networks/other").body == json.encode(ring)
+  })
+}
+
+test "a network that makes no sense is refused, and the field is named" {
+  with_server(() => {
+    var ring = sample.ring()
+    ring.valves[2].at = "a"
+    refusal = admin().put("/networks/town", json.encode(ring))
+    expect refusal.status() == 400 and refusal.text_at("field") == "valves[2].at"
+    expect admin().get("/networks/town").status() == 404
   })
 }

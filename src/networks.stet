@@ -1,16 +1,36 @@
 // The routes by which engineers enter networks, and anyone reads them.
 import json { Json }
 import sql { Row }
-import server/db { Page }
+import server/db { Page, Tx }
 import server/http { SignedIn }
 import server/owned
 import server/verbs { Verbs }
-import ./access
+import ./access { Engineer }
+import ./layout { Layout, Name }
+import ./layout_rows
 
-pub fn add_routes(edit router: http.Router<Text>) { router.read("GET /networks", list_networks) }
+pub fn add_routes(edit router: http.Router<Text>) {
+  router.read("GET /networks", list_networks)
+  router.with(http.Options { max_body: 32 << 20 }, group => {
+    group.change("PUT /networks/:name", enter_network)
+  })
+
+  router.query("GET /networks/:name", show_network)
+}
 
 data Listed is Json, Row { name: Text }
 
 fn list_networks(user: SignedIn<Text>, paging: owned.Wanted<100>) -> Page<Listed> {
   db.page<Listed>(access.networks(user), "name", paging.page())
+}
+
+fn enter_network(engineer: Engineer, edit tx: Tx, name: Name, layout: Layout) -> http.Response {
+  layout.validate()
+  (locked, is_new) = access.lock_or_add_network(edit tx, engineer, name)
+  layout_rows.replace(edit tx, locked, layout)
+  http.empty(if is_new { 201 } else { 204 })
+}
+
+fn show_network(user: SignedIn<Text>, edit tx: Tx, name: Name) -> Layout {
+  layout_rows.load(edit tx, access.find_network(edit tx, user, name))
 }

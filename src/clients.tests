@@ -1,0 +1,18 @@
+// Callers for the tests that run the whole server.
+import json
+import server/scenarios { TestClient, as_user }
+import ./access { Role }
+
+pub const admin_token: Str = "the admin's token for tests"
+
+fn with_token(name: Str, token: Str) -> TestClient {
+  as_user(name).with_header("authorization", "Bearer {token}")
+}
+
+pub fn admin() -> TestClient { with_token("admin", admin_token) }
+
+pub fn add_user(name: Str, role: Role) -> TestClient {
+  body = json.object().text("name", name).text("role", role.name).finish()
+  id = admin().post("/accounts", body).int_at("id")
+  with_token(name, admin().post("/accounts/{id}/token", "").text_at("token"))
+}

@@ -1,0 +1,40 @@
+// Saves and loads a network's layout.
+import sql { Row }
+import server/db { Tx }
+import ./access { Locked, Network }
+import ./layout { Customer, Layout, Main, Name, Valve }
+
+data Node is Row { id: Name, is_reservoir: Bool }
+data Part<T> { network_id: Int, part: T }
+
+Part<T: Row> is Row
+
+pub fn replace(edit tx: Tx, locked: Locked, layout: Layout) {
+  tx.execute("delete from {locked.customers()}")
+  tx.execute("delete from {locked.valves()}")
+  tx.execute("delete from {locked.mains()}")
+  tx.execute("delete from {locked.nodes()}")
+
+  nodes = layout.reservoirs.map(id => Node { id, is_reservoir: true })
+    + layout.junctions.map(id => Node { id, is_reservoir: false })
+  _ = tx.insert_all(locked.nodes(), parts_of(locked, nodes))
+  _ = tx.insert_all(locked.mains(), parts_of(locked, layout.mains))
+  _ = tx.insert_all(locked.valves(), parts_of(locked, layout.valves))
+  _ = tx.insert_all(locked.customers(), parts_of(locked, layout.customers))
+}
+
+fn parts_of<T: Copy + Owned>(locked: Locked, parts: [T]) -> List<Part<T>> {
+  parts.map(part => Part { network_id: locked.network.id, part })
+}
+
+// Each list is in the order of its ids.
+pub fn load(edit tx: Tx, network: Network) -> Layout {
+  nodes = tx.all<Node>("select * from {network.nodes()} order by id")
+  Layout {
+    reservoirs: nodes.filter(node => node.is_reservoir).map(node => node.id),
+    junctions: nodes.filter(node => not node.is_reservoir).map(node => node.id),
+    mains: tx.all<Main>("select * from {network.mains()} order by id"),
+    valves: tx.all<Valve>("select * from {network.valves()} order by id"),
+    customers: tx.all<Customer>("select * from {network.customers()} order by id"),
+  }
+}
