@@ -47,6 +47,18 @@ pub spec fn Pipework.has_open_path(self, closed: Set<Text>, from: Place, to: Pla
   any path: Path { @is_open_path(closed, path, from, to) }
 }
 
+// Whether any reservoir has an open path to the place.
+pub spec fn Pipework.is_fed(self, closed: Set<Text>, place: Place) -> Bool {
+  any reservoir in @reservoirs { @has_open_path(closed, :node(reservoir), place) }
+}
+
+// Whether no valve's id is in two joints, as is so of any layout that's been accepted.
+pub spec fn Pipework.has_unique_valves(self) -> Bool {
+  every a: Place, b: Place, c: Place, d: Place, valve: Text {
+    if @joins(a, b, some(valve)) and @joins(c, d, some(valve)) { c == a or d == a }
+  }
+}
+
 // Whether no water can leave `area`.
 pub spec fn Pipework.is_sealed(self, closed: Set<Text>, area: Set<Place>) -> Bool {
   every from: Place, to: Place {
@@ -133,4 +145,49 @@ pub fn Pipework.spread(self, closed: Set<Text>, starts: [Place]) -> Set<Place> {
   }
 
   reached
+}
+
+// Whether the valve has one side in `area`, and the other outside it.
+pub spec fn Pipework.is_on_edge(self, area: Set<Place>, valve: Text) -> Bool {
+  any from: Place, to: Place {
+    area.has(from) and not area.has(to) and @joins(from, to, some(valve))
+  }
+}
+
+pub fn Pipework.valves_around(self, area: Set<Place>) -> Set<Text> {
+  claim every from: Place, to: Place, valve: Text {
+    if area.has(from) and not area.has(to) and @joins(from, to, some(valve)) { result.has(valve) }
+  }
+
+  claim every valve in result { @is_on_edge(area, valve) }
+
+  var valves = Set<Text>()
+  for place in area {
+    invariant every from: Place, to: Place, valve: Text {
+      if area.has(from)
+          and not _rest.has(from)
+          and not area.has(to)
+          and @joins(from, to, some(valve)) {
+        valves.has(valve)
+      }
+    }
+
+    valves.extend(@valves_out_of(area, place))
+  }
+
+  valves
+}
+
+fn Pipework.valves_out_of(self, area: Set<Place>, from: Place) -> List<Text> {
+  claim every to: Place, valve: Text {
+    if not area.has(to) and @joins(from, to, some(valve)) { result.has(valve) }
+  }
+
+  claim every valve in result {
+    any to: Place { not area.has(to) and @joins(from, to, some(valve)) }
+  }
+
+  outlets = @outlets.get(from) else return []
+  prove every outlet in outlets { @joins(from, outlet.to, outlet.valve) }
+  outlets.filter_map(outlet => if area.has(outlet.to) { none } else { copy outlet.valve })
 }

@@ -87,3 +87,164 @@ proof fn found_in_order(
     }
   }
 }
+
+pub proof fn runs_backward(pipework: Pipework, closed: Set<Text>, from: Place, to: Place) {
+  claim if pipework.has_open_path(closed, from, to) { pipework.has_open_path(closed, to, from) }
+
+  prove every a: Place, b: Place {
+    if pipework.flows(closed, a, b) { pipework.flows(closed, b, a) }
+  } by {
+    flows_back(pipework, closed, a, b)
+  }
+
+  prove every path: Path {
+    if pipework.is_open_path(closed, path, from, to) { pipework.has_open_path(closed, to, from) }
+  } by {
+    prove pipework.is_open_path(closed, Path { places: path.places.reversed() }, to, from)
+  }
+}
+
+proof fn flows_back(pipework: Pipework, closed: Set<Text>, from: Place, to: Place) {
+  require pipework.flows(closed, from, to)
+  claim pipework.flows(closed, to, from)
+
+  if pipework.outlets.get(from) is some(outlets) {
+    prove every outlet in outlets { pipework.joins(outlet.to, from, outlet.valve) } by {
+      prove pipework.joins(from, outlet.to, outlet.valve)
+    }
+  }
+}
+
+// Opening valves blocks no path.
+pub proof fn stays_open(
+  pipework: Pipework,
+  more: Set<Text>,
+  fewer: Set<Text>,
+  from: Place,
+  to: Place,
+) {
+  require every valve in fewer { more.has(valve) }
+  claim if pipework.has_open_path(more, from, to) { pipework.has_open_path(fewer, from, to) }
+
+  prove every path: Path {
+    if pipework.is_open_path(more, path, from, to) { pipework.is_open_path(fewer, path, from, to) }
+  }
+}
+
+pub proof fn joins_up(pipework: Pipework, closed: Set<Text>, from: Place, via: Place, to: Place) {
+  claim if pipework.has_open_path(closed, from, via) and pipework.has_open_path(closed, via, to) {
+    pipework.has_open_path(closed, from, to)
+  }
+
+  prove every first: Path, second: Path {
+    if pipework.is_open_path(closed, first, from, via)
+        and pipework.is_open_path(closed, second, via, to) {
+      pipework.has_open_path(closed, from, to)
+    }
+  } by {
+    prove pipework.is_open_path(
+      closed,
+      Path { places: first.places + second.places[1..] },
+      from,
+      to,
+    )
+  }
+}
+
+// Closing the valves on an area's edge seals it, if any set of valves does.
+pub proof fn edge_seals(
+  pipework: Pipework,
+  closable: Set<Text>,
+  area: Set<Place>,
+  edge: Set<Text>,
+) {
+  require pipework.is_sealed(closable, area)
+  require every from: Place, to: Place, valve: Text {
+    if area.has(from) and not area.has(to) and pipework.joins(from, to, some(valve)) {
+      edge.has(valve)
+    }
+  }
+
+  claim pipework.is_sealed(edge, area)
+  claim every valve: Text {
+    if pipework.is_on_edge(area, valve) { closable.has(valve) }
+  }
+
+  prove every from: Place, to: Place, valve: Text? {
+    if area.has(from) and not area.has(to) and pipework.joins(from, to, valve) {
+      valve is some(id) and closable.has(id) and edge.has(id)
+    }
+  } by {
+    prove not pipework.flows(closable, from, to)
+  }
+
+  prove every from: Place, to: Place {
+    if area.has(from) and pipework.flows(edge, from, to) { area.has(to) }
+  } by {
+    if pipework.outlets.get(from) is some(outlets) {
+      prove every outlet in outlets { pipework.joins(from, outlet.to, outlet.valve) }
+    }
+  }
+}
+
+// If `other` keeps an area dry, then whatever it leaves fed is fed by a path outside that area. No
+// valve on the area's edge is on such a path.
+pub proof fn edge_spares(
+  pipework: Pipework,
+  other: Set<Text>,
+  area: Set<Place>,
+  edge: Set<Text>,
+  center: Place,
+  place: Place,
+) {
+  require pipework.has_unique_valves()
+  require every valve in edge { pipework.is_on_edge(area, valve) }
+  require every inside: Place {
+    if area.has(inside) { pipework.has_open_path(other, inside, center) }
+  }
+
+  require not pipework.is_fed(other, center), pipework.is_fed(other, place)
+  claim pipework.is_fed(edge, place)
+
+  prove every reservoir in pipework.reservoirs {
+    every path: Path {
+      if pipework.is_open_path(other, path, :node(reservoir), place) {
+        pipework.is_open_path(edge, path, :node(reservoir), place)
+      }
+    }
+  } by {
+    prove every at in 0..path.places.size { not area.has(path.places[at]) } by {
+      prove pipework.is_open_path(
+        other,
+        Path { places: path.places[..at + 1] },
+        :node(reservoir),
+        path.places[at],
+      )
+      joins_up(pipework, other, :node(reservoir), path.places[at], center)
+    }
+
+    prove every at in 1..path.places.size {
+      pipework.flows(edge, path.places[at - 1], path.places[at])
+    } by {
+      flows_outside(pipework, other, area, edge, path.places[at - 1], path.places[at])
+    }
+  }
+}
+
+proof fn flows_outside(
+  pipework: Pipework,
+  other: Set<Text>,
+  area: Set<Place>,
+  edge: Set<Text>,
+  from: Place,
+  to: Place,
+) {
+  require pipework.has_unique_valves()
+  require every valve in edge { pipework.is_on_edge(area, valve) }
+  require pipework.flows(other, from, to), not area.has(from), not area.has(to)
+  claim pipework.flows(edge, from, to)
+
+  if pipework.outlets.get(from) is some(outlets) {
+    prove every outlet in outlets { pipework.joins(from, outlet.to, outlet.valve) }
+  }
+}
