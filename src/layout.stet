@@ -120,6 +120,6 @@ fn validate_customers(customers: [Customer], mains: Map<Text, Main>) {
   }
 }
 
-fn invalid(field: Str, take reason: error.Sentence) -> error.Error {
+pub fn invalid(field: Str, take reason: error.Sentence) -> error.Error {
   error.with_field(error.bad_request(reason, code: "invalid_network"), field)
 }

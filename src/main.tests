@@ -5,6 +5,7 @@ import server/db { Schema }
 import server/scenarios { TestClient, anonymous }
 import server/test_db
 import ./clients { add_user, admin, admin_token }
+import ./layout
 import ./sample
 
 with scenarios
@@ -53,5 +54,16 @@ test "a network that makes no sense is refused, and the field is named" {
     refusal = admin().put("/networks/town", json.encode(ring))
     expect refusal.status() == 400 and refusal.text_at("field") == "valves[2].at"
     expect admin().get("/networks/town").status() == 404
+  })
+}
+
+test "a network is refused if a customer could never have water" {
+  with_server(() => {
+    var ring = sample.ring()
+    ring.junctions.append(["f", "g"])
+    ring.mains.push(layout.Main { id: "island", from: "f", to: "g" })
+    ring.customers[2].mains = ["island"]
+    refusal = admin().put("/networks/town", json.encode(ring))
+    expect refusal.status() == 400 and refusal.text_at("field") == "customers[2]"
   })
 }

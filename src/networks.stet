@@ -6,8 +6,10 @@ import server/http { SignedIn }
 import server/owned
 import server/verbs { Verbs }
 import ./access { Engineer }
-import ./layout { Layout, Name }
+import ./layout { Layout, Name, invalid }
 import ./layout_rows
+import ./pipework { Pipework }
+import ./supply
 
 pub fn add_routes(edit router: http.Router<Text>) {
   router.read("GET /networks", list_networks)
@@ -26,9 +28,21 @@ fn list_networks(user: SignedIn<Text>, paging: owned.Wanted<100>) -> Page<Listed
 
 fn enter_network(engineer: Engineer, edit tx: Tx, name: Name, layout: Layout) -> http.Response {
   layout.validate()
+  check_supply(layout)
   (locked, is_new) = access.lock_or_add_network(edit tx, engineer, name)
   layout_rows.replace(edit tx, locked, layout)
   http.empty(if is_new { 201 } else { 204 })
+}
+
+// A customer who is dry with every valve open is a slip in the layout, and would be in every
+// outage.
+fn check_supply(layout: Layout) {
+  dry = supply.dry_customers(Pipework.of(layout), layout.customers, Set())
+  for i, customer in layout.customers {
+    if dry.households.has(customer.id) or dry.tanker_sites.has(customer.id) {
+      fail invalid("customers[{i}]", "no reservoir can reach that customer")
+    }
+  }
 }
 
 fn show_network(user: SignedIn<Text>, edit tx: Tx, name: Name) -> Layout {
