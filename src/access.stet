@@ -18,10 +18,12 @@ pub type Role = planner | crew | engineer | admin
 pub Role is Json
 pub Role is Row
 
+const crew_rank = 1
 const engineer_rank = 2
-expect engineer_rank == Int(Role.engineer)
+expect crew_rank == Int(Role.crew) and engineer_rank == Int(Role.engineer)
 
 // A caller who has that role, or a higher one.
+pub type Crew = verbs.HasRole<Text, crew_rank>
 pub type Engineer = verbs.HasRole<Text, engineer_rank>
 
 // The first migration adds this account, which is an admin.
@@ -78,6 +80,8 @@ pub fn find_network(edit tx: Tx, _: SignedIn<Text>, name: Str) -> Network {
   Network { id: error.found(tx.find<NamedNetwork>(Networks.rows(), name)).id }
 }
 
+pub fn lock_network(edit tx: Tx, _: Crew, name: Str) -> Locked { lock(edit tx, name) }
+
 // Adds the network if it's new, and returns whether it was.
 pub fn lock_or_add_network(edit tx: Tx, _: Engineer, name: Str) -> (Locked, Bool) {
   added = tx.execute_and_count(
@@ -96,11 +100,13 @@ pub type Nodes {}
 pub type Mains {}
 pub type Valves {}
 pub type Customers {}
+pub type Repairs {}
 
 Nodes is tables.Shared { name = "node" }
 Mains is tables.Shared { name = "main" }
 Valves is tables.Shared { name = "valve" }
 Customers is tables.Shared { name = "customer" }
+Repairs is tables.Shared { name = "repair" }
 
 fn Network.rows<T: tables.Shared>(self) -> sql.Rows<T> {
   T.rows().where("network_id = {@id}").read_only()
@@ -110,6 +116,7 @@ pub fn Network.nodes(self) -> sql.Rows<Nodes> { @rows<Nodes>() }
 pub fn Network.mains(self) -> sql.Rows<Mains> { @rows<Mains>() }
 pub fn Network.valves(self) -> sql.Rows<Valves> { @rows<Valves>() }
 pub fn Network.customers(self) -> sql.Rows<Customers> { @rows<Customers>() }
+pub fn Network.repairs(self) -> sql.Rows<Repairs> { @rows<Repairs>() }
 
 type Writable<T> = sql.Writable<T, sql.Everyone>
 
@@ -121,3 +128,4 @@ pub fn Locked.nodes(self) -> Writable<Nodes> { @rows<Nodes>() }
 pub fn Locked.mains(self) -> Writable<Mains> { @rows<Mains>() }
 pub fn Locked.valves(self) -> Writable<Valves> { @rows<Valves>() }
 pub fn Locked.customers(self) -> Writable<Customers> { @rows<Customers>() }
+pub fn Locked.repairs(self) -> Writable<Repairs> { @rows<Repairs>() }

@@ -1,7 +1,8 @@
 // Callers for the tests that run the whole server.
 import json
-import server/scenarios { TestClient, as_user }
+import server/scenarios { Reply, TestClient, as_user }
 import ./access { Role }
+import ./sample
 
 pub const admin_token: Str = "the admin's token for tests"
 
@@ -15,4 +16,14 @@ pub fn add_user(name: Str, role: Role) -> TestClient {
   body = json.object().text("name", name).text("role", role.name).finish()
   id = admin().post("/accounts", body).int_at("id")
   with_token(name, admin().post("/accounts/{id}/token", "").text_at("token"))
+}
+
+// Enters the sample network as "town", and returns a crew.
+pub fn set_up_town() -> TestClient {
+  expect admin().put("/networks/town", json.encode(sample.ring())).status() == 201
+  add_user("crew", :crew)
+}
+
+pub fn report_leak(crew: TestClient, main: Str) -> Reply {
+  crew.post("/networks/town/repairs", json.object().text("main", main).finish())
 }

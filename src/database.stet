@@ -60,5 +60,21 @@ pub Migrations is db.Schema {
           primary key (network_id, id))
         """,
     ),
+    // A repair's main and valves have no foreign keys, since a finished one outlasts its layout.
+    db.step(
+      "create_repair",
+      """
+        create table repair (
+          id bigserial primary key,
+          network_id bigint not null references network,
+          main text not null,
+          status text not null check (status in ('enclosed', 'cannot_isolate', 'finished')),
+          valves text[] not null,
+          reported_at timestamptz not null default now(),
+          finished_at timestamptz check ((finished_at is not null) = (status = 'finished')));
+        create index repair_by_network on repair (network_id, id);
+        create index active_repair on repair (network_id, id) where status <> 'finished'
+        """,
+    ),
   ]
 }

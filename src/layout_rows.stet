@@ -29,12 +29,19 @@ fn parts_of<T: Copy + Owned>(locked: Locked, parts: [T]) -> List<Part<T>> {
 
 // Each list is in the order of its ids.
 pub fn load(edit tx: Tx, network: Network) -> Layout {
+  var layout = load_without_customers(edit tx, network)
+  layout.customers = tx.all<Customer>("select * from {network.customers()} order by id")
+  layout
+}
+
+// Most of a network's rows are customers, and choosing valves doesn't need those.
+pub fn load_without_customers(edit tx: Tx, network: Network) -> Layout {
   nodes = tx.all<Node>("select * from {network.nodes()} order by id")
   Layout {
     reservoirs: nodes.filter(node => node.is_reservoir).map(node => node.id),
     junctions: nodes.filter(node => not node.is_reservoir).map(node => node.id),
     mains: tx.all<Main>("select * from {network.mains()} order by id"),
     valves: tx.all<Valve>("select * from {network.valves()} order by id"),
-    customers: tx.all<Customer>("select * from {network.customers()} order by id"),
+    customers: [],
   }
 }

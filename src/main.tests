@@ -2,9 +2,9 @@
 import json
 import keys { FakeKeys }
 import server/db { Schema }
-import server/scenarios { TestClient, anonymous }
+import server/scenarios { TestClient, anonymous, kill, start }
 import server/test_db
-import ./clients { add_user, admin, admin_token }
+import ./clients { add_user, admin, admin_token, report_leak, set_up_town }
 import ./layout
 import ./sample
 
@@ -65,5 +65,58 @@ test "a network is refused if a customer could never have water" {
     ring.customers[2].mains = ["island"]
     refusal = admin().put("/networks/town", json.encode(ring))
     expect refusal.status() == 400 and refusal.text_at("field") == "customers[2]"
+  })
+}
+
+// ## Repairs
+
+test "a leak gets its closing list, its dry households and its tanker sites" {
+  with_server(() => {
+    crew = set_up_town()
+    leak = report_leak(crew, "spur")
+    expect leak.status() == 201 and leak.text_at("status") == "enclosed"
+    expect leak.json_at("closing_list") == `["spur-c"]`
+    expect leak.json_at("affected")
+      == `{"household_count":1,"households":["essop"],"tanker_sites":["clinic"]}`
+
+    kill()
+    start([])
+    expect crew.get("/networks/town/repairs/{leak.int_at("id")}").body == leak.body
+  })
+}
+
+test "a leak has to be in a main of the network, and a repair is only found in its own" {
+  with_server(() => {
+    crew = set_up_town()
+    refusal = report_leak(crew, "dam")
+    expect refusal.status() == 400 and refusal.text_at("field") == "main"
+    expect crew.post("/networks/other/repairs", `{"main":"ab"}`).status() == 404
+
+    id = report_leak(crew, "ab").int_at("id")
+    expect admin().put("/networks/other", json.encode(sample.ring())).status() == 201
+    expect crew.get("/networks/other/repairs/{id}").status() == 404
+  })
+}
+
+test "a leak that no valves can isolate is recorded, and has no closing list" {
+  with_server(() => {
+    crew = set_up_town()
+    var ring = sample.ring()
+    ring.valves.retain(valve => valve.id != "trunk-dam")
+    expect admin().put("/networks/town", json.encode(ring)).status() == 204
+
+    leak = report_leak(crew, "trunk")
+    expect leak.status() == 201 and leak.text_at("status") == "cannot_isolate"
+    expect leak.json_at("fed_by") == `["dam"]` and not leak.contains("closing_list")
+    expect leak.int_at("affected.household_count") == 0
+  })
+}
+
+test "a retry doesn't report a leak twice, even if a reply is lost" {
+  with_server(() => {
+    crew = set_up_town().with_header("idempotency-key", "k")
+    _ = simulate(only: [:lost_reply], () => report_leak(crew, "ab"))
+    expect report_leak(crew, "ab").status() == 201
+    expect crew.get("/networks/town/repairs").int_at("items.size") == 1
   })
 }

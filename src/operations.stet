@@ -65,6 +65,10 @@ pub fn Repair.widened(self, pipes: Pipework, closable: Set<Text>) -> Repair {
   Repair { id: @id, main: @main, status: :enclosed, valves }
 }
 
+pub fn Operations.without(self, id: Int) -> Operations {
+  Operations { active: @active.filter(repair => repair.id != id), stuck: @stuck }
+}
+
 pub fn Operations.closed_valves(self) -> Set<Text> {
   claim every valve: Text {
     result.has(valve)

@@ -1,0 +1,35 @@
+// What a crew is told about its repair. It's worked out afresh for each reply.
+import json { Json }
+import ./isolation
+import ./layout { Layout }
+import ./operations { Operations, Repair }
+import ./pipework { Pipework }
+import ./supply { Affected }
+
+pub data Enclosed { closing_list: List<Text>, affected: Affected }
+
+pub data CannotIsolate {
+  fed_by: List<Text>,       // the reservoirs that can't be shut off from the leak
+  keep_closed: List<Text>,  // what it closed while it could still be isolated
+  affected: Affected,
+}
+
+pub type Advice = enclosed(Enclosed) | cannot_isolate(CannotIsolate)
+pub Advice is Json { tag = :member("status") }
+
+pub fn for_active(repair: Repair, layout: Layout, operations: Operations) -> Advice {
+  pipes = Pipework.of(layout)
+  valves = repair.valves.keys().sorted()
+  others = operations.without(repair.id).closed_valves()
+  affected = supply.affected_by(pipes, layout.customers, repair.valves, others)
+  if repair.status is :enclosed {
+    return :enclosed(Enclosed { closing_list: valves, affected })
+  }
+
+  zone = isolation.zone(pipes, operations.closable(layout.valves), repair.main)
+  :cannot_isolate(CannotIsolate {
+    fed_by: pipes.reservoirs.filter(reservoir => zone.has(:node(reservoir))),
+    keep_closed: valves,
+    affected,
+  })
+}
