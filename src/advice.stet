@@ -14,7 +14,12 @@ pub data CannotIsolate {
   affected: Affected,
 }
 
-pub type Advice = enclosed(Enclosed) | cannot_isolate(CannotIsolate)
+pub data Finished {
+  reopen: List<Text>,
+  keep_closed: List<Text>,  // those that an active repair needs, or that are stuck closed
+}
+
+pub type Advice = enclosed(Enclosed) | cannot_isolate(CannotIsolate) | finished(Finished)
 pub Advice is Json { tag = :member("status") }
 
 pub fn for_active(repair: Repair, layout: Layout, operations: Operations) -> Advice {
@@ -31,5 +36,16 @@ pub fn for_active(repair: Repair, layout: Layout, operations: Operations) -> Adv
     fed_by: pipes.reservoirs.filter(reservoir => zone.has(:node(reservoir))),
     keep_closed: valves,
     affected,
+  })
+}
+
+pub fn for_finished(repair: Repair, operations: Operations) -> Advice {
+  claim result is :finished(told) and every other in operations.active {
+    every valve in other.valves { not told.reopen.has(valve) }
+  }
+
+  :finished(Finished {
+    reopen: operations.may_reopen(repair.valves).keys().sorted(),
+    keep_closed: repair.valves.intersection(operations.closed_valves()).keys().sorted(),
   })
 }

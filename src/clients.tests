@@ -27,3 +27,7 @@ pub fn set_up_town() -> TestClient {
 pub fn report_leak(crew: TestClient, main: Str) -> Reply {
   crew.post("/networks/town/repairs", json.object().text("main", main).finish())
 }
+
+pub fn finish(crew: TestClient, id: Int) -> Reply {
+  crew.post("/networks/town/repairs/{id}/finish", "")
+}

@@ -1,5 +1,6 @@
 // The tables.
 import server/db
+import server/db_rules
 import server/idempotency_sql
 
 pub type Migrations {}
@@ -76,5 +77,6 @@ pub Migrations is db.Schema {
         create index active_repair on repair (network_id, id) where status <> 'finished'
         """,
     ),
+    db_rules.on_update("finished_repair_is_final", "repair", "old.status <> 'finished'"),
   ]
 }

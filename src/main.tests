@@ -1,10 +1,11 @@
 // These tests run the real server beside an empty database, on a simulated network and clock.
 import json
 import keys { FakeKeys }
+import tasks
 import server/db { Schema }
 import server/scenarios { TestClient, anonymous, kill, start }
 import server/test_db
-import ./clients { add_user, admin, admin_token, report_leak, set_up_town }
+import ./clients { add_user, admin, admin_token, finish, report_leak, set_up_town }
 import ./layout
 import ./sample
 
@@ -118,5 +119,47 @@ test "a retry doesn't report a leak twice, even if a reply is lost" {
     _ = simulate(only: [:lost_reply], () => report_leak(crew, "ab"))
     expect report_leak(crew, "ab").status() == 201
     expect crew.get("/networks/town/repairs").int_at("items.size") == 1
+  })
+}
+
+// ## Finishing
+
+test "a valve that two repairs share is reopened by the second to finish" {
+  with_server(() => {
+    crew = set_up_town()
+    (first, second) = (report_leak(crew, "ab").int_at("id"), report_leak(crew, "bc").int_at("id"))
+
+    done = finish(crew, first)
+    expect done.status() == 200 and done.text_at("status") == "finished"
+    expect done.json_at("reopen") == `["ab-a"]` and done.json_at("keep_closed") == `["ab-b"]`
+    expect crew.get("/networks/town/repairs?status=enclosed").int_at("items.size") == 1
+
+    expect finish(crew, second).json_at("reopen") == `["ab-b","bc-c"]`
+    expect finish(crew, second + 1).status() == 404
+  })
+}
+
+test "a repeated finish doesn't reopen a valve that a later repair needs" {
+  with_server(() => {
+    crew = set_up_town()
+    (id, retrying) =
+      (report_leak(crew, "ab").int_at("id"), crew.with_header("idempotency-key", "k"))
+    done = finish(retrying, id)
+    expect done.json_at("reopen") == `["ab-a","ab-b"]`
+
+    _ = report_leak(crew, "bc")
+    again = finish(retrying, id)
+    expect again.json_at("reopen") == `["ab-a"]`
+    expect again.text_at("finished_at") == done.text_at("finished_at")
+  })
+}
+
+test "when two repairs finish at once, the valve that they share isn't forgotten" {
+  with_server(() => {
+    crew = set_up_town()
+    ids = [report_leak(crew, "ab").int_at("id"), report_leak(crew, "bc").int_at("id")]
+    lists =
+      simulate(only: [], () => tasks.map_index(2, i => finish(crew, ids[i]).json_at("reopen")))
+    expect lists.any(list => list.contains("ab-b"))
   })
 }

@@ -36,3 +36,11 @@ pub fn add_repair(edit tx: Tx, locked: Locked, layout: Layout, main: Text) -> In
     values ({locked.network.id}, {main}, {planned.status}, {planned.valves}::text[]) returning id
     """))
 }
+
+// Does nothing if it's finished already. The row keeps its valves, for the list to reopen.
+pub fn finish_repair(edit tx: Tx, locked: Locked, id: Int) {
+  tx.execute("""
+    update {locked.repairs()} set status = 'finished', finished_at = now()
+    where id = {id} and status <> 'finished'
+    """)
+}

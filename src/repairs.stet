@@ -20,6 +20,7 @@ pub fn add_routes(edit router: http.Router<Text>) {
   router.change_then("POST /networks/:name/repairs", report_leak, show_reported)
   router.query("GET /networks/:name/repairs", list_repairs)
   router.query("GET /networks/:name/repairs/:id", show_repair)
+  router.change_then("POST /networks/:name/repairs/:id/finish", finish_repair, show_finished)
 }
 
 data Leak is Json { main: Name }
@@ -66,6 +67,18 @@ fn show_repair(user: SignedIn<Text>, edit tx: Tx, name: Name, id: Int) -> Detail
   details(edit tx, access.find_network(edit tx, user, name), id)
 }
 
+// A second finish changes nothing.
+fn finish_repair(crew: Crew, edit tx: Tx, name: Name, id: Int) -> Noted<NoNote, RepairKey> {
+  locked = access.lock_network(edit tx, crew, name)
+  _ = error.found(tx.find<Repair>(locked.network.repairs(), id))
+  operations_rows.finish_repair(edit tx, locked, id)
+  Noted { note: (), reply: RepairKey { network: name, id } }
+}
+
+fn show_finished(crew: Crew, edit tx: Tx, key: RepairKey) -> Details? {
+  details(edit tx, access.find_network(edit tx, crew.caller, key.network), key.id)
+}
+
 data Stored is Row { repair: Repair, reported_at: Moment, finished_at: Moment? }
 
 data Details is Json {
@@ -79,6 +92,11 @@ data Details is Json {
 fn details(edit tx: Tx, network: Network, id: Int) -> Details {
   Stored { repair, reported_at, finished_at } = error.found(tx.find<Stored>(network.repairs(), id))
   operations = operations_rows.load(edit tx, network)
-  told = advice.for_active(repair, layout_rows.load(edit tx, network), operations)
+  told = match repair.status {
+    :finished => advice.for_finished(repair, operations)
+    :enclosed | :cannot_isolate =>
+      advice.for_active(repair, layout_rows.load(edit tx, network), operations)
+  }
+
   Details { id, main: repair.main, reported_at, finished_at, advice: format.Flat(told) }
 }
