@@ -12,12 +12,14 @@ import ./access { Role }
 import ./accounts
 import ./database
 import ./networks
+import ./outage
 import ./repairs
 
 fn add_routes(edit router: http.Router<Text>) {
   accounts.add_routes(edit router)
   networks.add_routes(edit router)
   repairs.add_routes(edit router)
+  outage.add_routes(edit router)
   router.health("/healthz", () => true)
 }
 

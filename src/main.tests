@@ -163,3 +163,34 @@ test "when two repairs finish at once, the valve that they share isn't forgotten
     expect lists.any(list => list.contains("ab-b"))
   })
 }
+
+// ## The outage
+
+test "a household that is dry under two shutdowns counts once" {
+  with_server(() => {
+    crew = set_up_town()
+    (spur, trunk) = (report_leak(crew, "spur"), report_leak(crew, "trunk"))
+    expect spur.int_at("affected.household_count") == 1
+    expect trunk.int_at("affected.household_count") == 4
+
+    both = crew.get("/networks/town/outage")
+    expect both.int_at("repairs.size") == 2 and both.int_at("affected.household_count") == 4
+    expect both.json_at("closed_valves") == `["ab-a","da-a","spur-c","trunk-dam"]`
+    expect both.json_at("affected.tanker_sites") == `["clinic","hospital"]`
+
+    _ = finish(crew, trunk.int_at("id"))
+    expect crew.get("/networks/town/outage").json_at("affected") == spur.json_at("affected")
+  })
+}
+
+test "two shutdowns on a loop cut off those whom neither would alone" {
+  with_server(() => {
+    crew = set_up_town()
+    first = report_leak(crew, "ab")
+    expect first.json_at("affected.tanker_sites") == "[]"
+    expect report_leak(crew, "da").json_at("affected.tanker_sites") == `["clinic","hospital"]`
+    expect crew.get("/networks/town/repairs/{first.int_at("id")}").json_at("affected.households")
+      == `["abrahams","botha","essop"]`
+    expect crew.get("/networks/town/outage").int_at("affected.household_count") == 4
+  })
+}
