@@ -9,7 +9,9 @@ import ./supply { Affected }
 pub data Enclosed { closing_list: List<Text>, affected: Affected }
 
 pub data CannotIsolate {
-  fed_by: List<Text>,       // the reservoirs that can't be shut off from the leak
+  fed_by: List<Text>,  // the reservoirs that can't be shut off from the leak
+  // those that it reaches and that are stuck open, which may be worth mending
+  stuck_valves: List<Text>,
   keep_closed: List<Text>,  // what it closed while it could still be isolated
   affected: Affected,
 }
@@ -34,6 +36,11 @@ pub fn for_active(repair: Repair, layout: Layout, operations: Operations) -> Adv
   zone = isolation.zone(pipes, operations.closable(layout.valves), repair.main)
   :cannot_isolate(CannotIsolate {
     fed_by: pipes.reservoirs.filter(reservoir => zone.has(:node(reservoir))),
+    stuck_valves: layout.valves
+      .filter(
+        valve => zone.has(:main(valve.main)) and operations.condition(valve.id) is :stuck_open
+      )
+      .map(valve => valve.id),
     keep_closed: valves,
     affected,
   })

@@ -2,6 +2,7 @@
 import json
 import server/scenarios { Reply, TestClient, as_user }
 import ./access { Role }
+import ./operations { Condition }
 import ./sample
 
 pub const admin_token: Str = "the admin's token for tests"
@@ -30,4 +31,11 @@ pub fn report_leak(crew: TestClient, main: Str) -> Reply {
 
 pub fn finish(crew: TestClient, id: Int) -> Reply {
   crew.post("/networks/town/repairs/{id}/finish", "")
+}
+
+pub fn report_valve(crew: TestClient, valve: Str, condition: Condition) -> Reply {
+  crew.put(
+    "/networks/town/valves/{valve}",
+    json.object().text("condition", condition.name).finish(),
+  )
 }

@@ -78,5 +78,24 @@ pub Migrations is db.Schema {
         """,
     ),
     db_rules.on_update("finished_repair_is_final", "repair", "old.status <> 'finished'"),
+    db.step(
+      "add_valve_condition",
+      """
+        alter table valve add condition text not null default 'working'
+          check (condition in ('working', 'stuck_open', 'stuck_closed'));
+        create index stuck_valve on valve (network_id) where condition <> 'working'
+        """,
+    ),
+    // A repair only lets go of a valve that's stuck open.
+    db_rules.on_update(
+      "repair_keeps_its_valves",
+      "repair",
+      """
+        not exists (
+          select 1 from valve
+          where valve.network_id = old.network_id and valve.id = any(old.valves)
+            and valve.id <> all(new.valves) and valve.condition <> 'stuck_open')
+        """,
+    ),
   ]
 }

@@ -14,11 +14,13 @@ import ./database
 import ./networks
 import ./outage
 import ./repairs
+import ./valves
 
 fn add_routes(edit router: http.Router<Text>) {
   accounts.add_routes(edit router)
   networks.add_routes(edit router)
   repairs.add_routes(edit router)
+  valves.add_routes(edit router)
   outage.add_routes(edit router)
   router.health("/healthz", () => true)
 }

@@ -5,7 +5,7 @@ import tasks
 import server/db { Schema }
 import server/scenarios { TestClient, anonymous, kill, start }
 import server/test_db
-import ./clients { add_user, admin, admin_token, finish, report_leak, set_up_town }
+import ./clients { add_user, admin, admin_token, finish, report_leak, report_valve, set_up_town }
 import ./layout
 import ./sample
 
@@ -192,5 +192,82 @@ test "two shutdowns on a loop cut off those whom neither would alone" {
     expect crew.get("/networks/town/repairs/{first.int_at("id")}").json_at("affected.households")
       == `["abrahams","botha","essop"]`
     expect crew.get("/networks/town/outage").int_at("affected.household_count") == 4
+  })
+}
+
+// ## Stuck valves
+
+test "a stuck valve widens every shutdown that relied on it, and later ones too" {
+  with_server(() => {
+    crew = set_up_town()
+    _ = (report_leak(crew, "ab"), report_leak(crew, "bc"))
+
+    stuck = report_valve(crew, "ab-b", :stuck_open)
+    expect stuck.status() == 200 and stuck.json_at("also_close") == `["ab-a","bc-c"]`
+    expect stuck.json_at("outage.repairs.0.closing_list") == `["ab-a","bc-c"]`
+    expect stuck.json_at("outage.repairs.1.closing_list") == `["ab-a","bc-c"]`
+    expect crew.get("/networks/town/valves/ab-b").body
+      == `{"id":"ab-b","main":"ab","at":"b","condition":"stuck_open","keep_closed":false}`
+
+    expect report_leak(crew, "ab").json_at("closing_list") == `["ab-a","bc-c"]`
+    expect report_valve(crew, "nowhere", :stuck_open).status() == 404
+  })
+}
+
+test "a leak that can't be isolated gets a closing list once its valve is mended" {
+  with_server(() => {
+    crew = set_up_town()
+    path = "/networks/town/repairs/{report_leak(crew, "trunk").int_at("id")}"
+    stuck = report_valve(crew, "trunk-dam", :stuck_open)
+    expect stuck.text_at("outage.repairs.0.status") == "cannot_isolate"
+    expect not stuck.contains("closing_list")
+    expect crew.get(path).json_at("stuck_valves") == `["trunk-dam"]`
+    expect crew.get(path).json_at("keep_closed") == `["ab-a","da-a"]`
+
+    expect report_valve(crew, "trunk-dam", :working).json_at("also_close") == `["trunk-dam"]`
+    expect crew.get(path).json_at("closing_list") == `["ab-a","da-a","trunk-dam"]`
+  })
+}
+
+test "those behind a valve that's stuck closed stay dry until it's mended" {
+  with_server(() => {
+    crew = set_up_town()
+    id = report_leak(crew, "spur").int_at("id")
+    _ = report_valve(crew, "spur-c", :stuck_closed)
+    expect finish(crew, id).json_at("reopen") == "[]"
+    expect crew.get("/networks/town/outage").json_at("affected.tanker_sites") == `["clinic"]`
+
+    mended = report_valve(crew, "spur-c", :working)
+    expect mended.json_at("valve.keep_closed") == "false"
+    expect mended.json_at("outage.affected.tanker_sites") == "[]"
+  })
+}
+
+test "a leak and stuck valves that are reported at once all end up in its list" {
+  with_server(() => {
+    crew = set_up_town()
+    _ = simulate(only: [], () => tasks.map_index(3, i => match i {
+      0 => report_valve(crew, "ab-b", :stuck_open).status()
+      1 => report_leak(crew, "ab").status()
+      else => report_valve(crew, "bc-c", :stuck_open).status()
+    }))
+
+    expect crew.get("/networks/town/outage").json_at("repairs.0.closing_list")
+      == `["ab-a","cd-c","spur-c"]`
+  })
+}
+
+test "the database refuses to let an active repair drop a working valve, or to restart one" {
+  with_server(() => {
+    crew = set_up_town()
+    _ = report_leak(crew, "ab")
+    _ = finish(crew, report_leak(crew, "bc").int_at("id"))
+    with db.Pool = db.new_pool(), db.Db = test_db.of_scene() {
+      expect db.execute("update repair set valves = array['ab-a'] where main = 'ab'") fails _
+      expect db.execute(
+        "update repair set status = 'enclosed', finished_at = null where main = 'bc'"
+      ) fails _
+      _ = db.execute("update repair set valves = array['ab-a', 'ab-b', 'bc-c'] where main = 'ab'")
+    }
   })
 }

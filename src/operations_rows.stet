@@ -1,21 +1,25 @@
 // Saves and loads what crews have reported.
 import error
+import sql { Row }
 import server/db { Tx }
 import server/row
 import ./access { Locked, Network }
 import ./layout { Layout }
-import ./operations { Operations, Repair }
+import ./operations { Condition, Operations, Repair }
 import ./pipework { Pipework }
 
 // Some changes go over every active repair, and this bounds that work.
 const max_active_repairs = 1_000
 
+data Stuck is Row { id: Text, condition: Condition }
+
 pub fn load(edit tx: Tx, network: Network) -> Operations {
+  stuck = tx.all<Stuck>("select * from {network.valves()} where condition <> 'working' order by id")
   Operations {
     active: tx.all<Repair>(
       "select * from {network.repairs()} where status <> 'finished' order by id"
     ),
-    stuck: Map(),
+    stuck: Map.of(stuck, valve => (valve.id, valve.condition)),
   }
 }
 
@@ -35,6 +39,25 @@ pub fn add_repair(edit tx: Tx, locked: Locked, layout: Layout, main: Text) -> In
     insert into {locked.repairs()} (network_id, main, status, valves)
     values ({locked.network.id}, {main}, {planned.status}, {planned.valves}::text[]) returning id
     """))
+}
+
+// Brings every active repair up to date with the layout and its valves' conditions. Returns the
+// valves that were added to any of them.
+pub fn widen_repairs(edit tx: Tx, locked: Locked, layout: Layout) -> Set<Text> {
+  operations = load(edit tx, locked.network)
+  (pipes, closable) = (Pipework.of(layout), operations.closable(layout.valves))
+  var added = Set<Text>()
+  for repair in operations.active {
+    widened = repair.widened(pipes, closable)
+    if widened == repair { continue }
+    added.add_all(widened.valves.difference(repair.valves))
+    tx.must_change("""
+      update {locked.repairs()} set status = {widened.status}, valves = {widened.valves}::text[]
+      where id = {repair.id}
+      """)
+  }
+
+  added
 }
 
 // Does nothing if it's finished already. The row keeps its valves, for the list to reopen.

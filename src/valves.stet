@@ -1,0 +1,69 @@
+// The routes by which crews report a valve as stuck or mended, and anyone looks one up.
+import error
+import json { Json }
+import server/db { NoNote, Tx }
+import server/http { Noted, SignedIn }
+import server/verbs { Verbs }
+import ./access { Crew, Network }
+import ./layout { Name, Valve }
+import ./layout_rows
+import ./operations { Condition, Operations }
+import ./operations_rows
+import ./outage { Outage }
+
+pub fn add_routes(edit router: http.Router<Text>) {
+  router.query("GET /networks/:name/valves/:id", show_valve)
+  router.change_then("PUT /networks/:name/valves/:id", report_condition, show_reported)
+}
+
+data Details is Json { id: Text, main: Text, at: Text, condition: Condition, keep_closed: Bool }
+
+fn details(edit tx: Tx, network: Network, operations: Operations, id: Text) -> Details {
+  valve = error.found(tx.find<Valve>(network.valves(), id))
+  Details {
+    id,
+    main: valve.main,
+    at: valve.at,
+    condition: operations.condition(id),
+    keep_closed: operations.closed_valves().has(id),
+  }
+}
+
+fn show_valve(user: SignedIn<Text>, edit tx: Tx, name: Name, id: Name) -> Details {
+  network = access.find_network(edit tx, user, name)
+  details(edit tx, network, operations_rows.load(edit tx, network), id)
+}
+
+data Report is Json { condition: Condition }
+data Reported is Json { network: Text, valve: Text, added: Set<Text> }
+
+fn report_condition(
+  crew: Crew,
+  edit tx: Tx,
+  name: Name,
+  id: Name,
+  report: Report,
+) -> Noted<NoNote, Reported> {
+  locked = access.lock_network(edit tx, crew, name)
+  tx.must_change("update {locked.valves()} set condition = {report.condition} where id = {id}")
+  layout = layout_rows.load_without_customers(edit tx, locked.network)
+  added = operations_rows.widen_repairs(edit tx, locked, layout)
+  Noted { note: (), reply: Reported { network: name, valve: id, added } }
+}
+
+// `also_close` is the valves that the report added to some repair's list.
+data Outcome is Json { valve: Details, also_close: List<Text>, outage: Outage }
+
+fn show_reported(crew: Crew, edit tx: Tx, reported: Reported) -> Outcome? {
+  network = access.find_network(edit tx, crew.caller, reported.network)
+  layout = layout_rows.load(edit tx, network)
+  if not layout.valves.any(valve => valve.id == reported.valve) { return none }
+
+  // By the time of a retry, some of those repairs may have finished.
+  operations = operations_rows.load(edit tx, network)
+  Outcome {
+    valve: details(edit tx, network, operations, reported.valve),
+    also_close: reported.added.intersection(operations.closed_valves()).keys().sorted(),
+    outage: Outage.of(layout, operations),
+  }
+}
