@@ -56,3 +56,9 @@ pub fn for_finished(repair: Repair, operations: Operations) -> Advice {
     keep_closed: repair.valves.intersection(operations.closed_valves()).keys().sorted(),
   })
 }
+
+// The valves that a change added to repairs' lists, apart from any that are no longer needed, as
+// may be so by the time of a retry.
+pub fn also_close(added: Set<Text>, operations: Operations) -> List<Text> {
+  added.intersection(operations.closed_valves()).keys().sorted()
+}

@@ -3,13 +3,16 @@ import sql { Row }
 import server/db { Tx }
 import ./access { Locked, Network }
 import ./layout { Customer, Layout, Main, Name, Valve }
+import ./operations { Condition, Operations }
 
 data Node is Row { id: Name, is_reservoir: Bool }
+data ValveRow is Row { valve: Valve, condition: Condition }
 data Part<T> { network_id: Int, part: T }
 
 Part<T: Row> is Row
 
-pub fn replace(edit tx: Tx, locked: Locked, layout: Layout) {
+// A valve that keeps its id keeps its condition.
+pub fn replace(edit tx: Tx, locked: Locked, layout: Layout, operations: Operations) {
   tx.execute("delete from {locked.customers()}")
   tx.execute("delete from {locked.valves()}")
   tx.execute("delete from {locked.mains()}")
@@ -17,9 +20,10 @@ pub fn replace(edit tx: Tx, locked: Locked, layout: Layout) {
 
   nodes = layout.reservoirs.map(id => Node { id, is_reservoir: true })
     + layout.junctions.map(id => Node { id, is_reservoir: false })
+  valves = layout.valves.map(valve => ValveRow { valve, condition: operations.condition(valve.id) })
   _ = tx.insert_all(locked.nodes(), parts_of(locked, nodes))
   _ = tx.insert_all(locked.mains(), parts_of(locked, layout.mains))
-  _ = tx.insert_all(locked.valves(), parts_of(locked, layout.valves))
+  _ = tx.insert_all(locked.valves(), parts_of(locked, valves))
   _ = tx.insert_all(locked.customers(), parts_of(locked, layout.customers))
 }
 

@@ -42,7 +42,7 @@ test "a network reads back as it was entered, and can be replaced" {
     var smaller = copy ring
     _ = smaller.valves.pop()
     _ = smaller.customers.pop()
-    expect ann.put("/networks/town", json.encode(smaller)).status() == 204
+    expect ann.put("/networks/town", json.encode(smaller)).status() == 200
     expect ann.get("/networks/town").body == json.encode(smaller)
     expect ann.get("/networks/other").body == json.encode(ring)
   })
@@ -104,7 +104,7 @@ test "a leak that no valves can isolate is recorded, and has no closing list" {
     crew = set_up_town()
     var ring = sample.ring()
     ring.valves.retain(valve => valve.id != "trunk-dam")
-    expect admin().put("/networks/town", json.encode(ring)).status() == 204
+    expect admin().put("/networks/town", json.encode(ring)).status() == 200
 
     leak = report_leak(crew, "trunk")
     expect leak.status() == 201 and leak.text_at("status") == "cannot_isolate"
@@ -269,5 +269,40 @@ test "the database refuses to let an active repair drop a working valve, or to r
       ) fails _
       _ = db.execute("update repair set valves = array['ab-a', 'ab-b', 'bc-c'] where main = 'ab'")
     }
+  })
+}
+
+// ## Changing a network under repair
+
+test "a new main that bypasses a shutdown widens it, and a stuck valve stays stuck" {
+  with_server(() => {
+    crew = set_up_town()
+    _ = (report_leak(crew, "spur"), report_valve(crew, "ab-b", :stuck_open))
+
+    var ring = sample.ring()
+    ring.mains.push(layout.Main { id: "bypass", from: "e", to: "b" })
+    expect admin().put("/networks/town", json.encode(ring)).json_at("also_close")
+      == `["ab-a","bc-c"]`
+    expect crew.get("/networks/town/outage").json_at("repairs.0.closing_list")
+      == `["ab-a","bc-c","spur-c"]`
+  })
+}
+
+test "a repair's main and valves can't be removed until it's finished" {
+  with_server(() => {
+    crew = set_up_town()
+    id = report_leak(crew, "cd").int_at("id")
+
+    var ring = sample.ring()
+    if each(true, false) { ring.mains[2].id = "renamed" } else { ring.valves[3].id = "renamed" }
+    for edit valve in ring.valves {
+      if valve.main == "cd" { valve.main = ring.mains[2].id }
+    }
+
+    refusal = admin().put("/networks/town", json.encode(ring))
+    expect refusal.status() == 409 and refusal.text_at("code") == "in_use"
+    _ = finish(crew, id)
+    expect admin().put("/networks/town", json.encode(ring)).status() == 200
+    expect crew.get("/networks/town/repairs/{id}").text_at("status") == "finished"
   })
 }

@@ -1,20 +1,24 @@
 // The routes by which engineers enter networks, and anyone reads them.
+import error
 import json { Json }
 import sql { Row }
-import server/db { Page, Tx }
-import server/http { SignedIn }
+import server/db { NoNote, Page, Tx }
+import server/http { Noted, SignedIn }
 import server/owned
 import server/verbs { Verbs }
 import ./access { Engineer }
+import ./advice
 import ./layout { Layout, Name, invalid }
 import ./layout_rows
+import ./operations { Operations }
+import ./operations_rows
 import ./pipework { Pipework }
 import ./supply
 
 pub fn add_routes(edit router: http.Router<Text>) {
   router.read("GET /networks", list_networks)
   router.with(http.Options { max_body: 32 << 20 }, group => {
-    group.change("PUT /networks/:name", enter_network)
+    group.change_then("PUT /networks/:name", enter_network, show_entered)
   })
 
   router.query("GET /networks/:name", show_network)
@@ -26,12 +30,47 @@ fn list_networks(user: SignedIn<Text>, paging: owned.Wanted<100>) -> Page<Listed
   db.page<Listed>(access.networks(user), "name", paging.page())
 }
 
-fn enter_network(engineer: Engineer, edit tx: Tx, name: Name, layout: Layout) -> http.Response {
+data Entered is Json { network: Text, is_new: Bool, added: Set<Text> }
+
+fn enter_network(
+  engineer: Engineer,
+  edit tx: Tx,
+  name: Name,
+  layout: Layout,
+) -> Noted<NoNote, Entered> {
   layout.validate()
   check_supply(layout)
+
   (locked, is_new) = access.lock_or_add_network(edit tx, engineer, name)
-  layout_rows.replace(edit tx, locked, layout)
-  http.empty(if is_new { 201 } else { 204 })
+  operations = operations_rows.load(edit tx, locked.network)
+  check_repairs(layout, operations)
+  layout_rows.replace(edit tx, locked, layout, operations)
+
+  // A new main may bypass the valves of a repair that's under way.
+  added = operations_rows.widen_repairs(edit tx, locked, layout)
+  Noted { note: (), reply: Entered { network: name, is_new, added } }
+}
+
+data Outcome is Json { name: Text, also_close: List<Text> }
+
+fn show_entered(engineer: Engineer, edit tx: Tx, entered: Entered) -> http.Response? {
+  network = access.find_network(edit tx, engineer.caller, entered.network)
+  also_close = advice.also_close(entered.added, operations_rows.load(edit tx, network))
+  http.json(if entered.is_new { 201 } else { 200 }, json.encode(Outcome {
+    name: entered.network,
+    also_close,
+  }))
+}
+
+// A layout can't leave out a main that's being repaired, or a valve that's closed for a repair.
+fn check_repairs(layout: Layout, operations: Operations) {
+  mains = Set.of<Text>(layout.mains.map(main => main.id))
+  valves = Set.of<Text>(layout.valves.map(valve => valve.id))
+  for repair in operations.active {
+    if not mains.has(repair.main) or not valves.has_all(repair.valves) {
+      fail error.conflict("it leaves out the main or a valve of repair {repair.id}", code: "in_use")
+    }
+  }
 }
 
 // A customer who is dry with every valve open is a slip in the layout, and would be in every

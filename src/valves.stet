@@ -5,6 +5,7 @@ import server/db { NoNote, Tx }
 import server/http { Noted, SignedIn }
 import server/verbs { Verbs }
 import ./access { Crew, Network }
+import ./advice
 import ./layout { Name, Valve }
 import ./layout_rows
 import ./operations { Condition, Operations }
@@ -51,7 +52,6 @@ fn report_condition(
   Noted { note: (), reply: Reported { network: name, valve: id, added } }
 }
 
-// `also_close` is the valves that the report added to some repair's list.
 data Outcome is Json { valve: Details, also_close: List<Text>, outage: Outage }
 
 fn show_reported(crew: Crew, edit tx: Tx, reported: Reported) -> Outcome? {
@@ -59,11 +59,10 @@ fn show_reported(crew: Crew, edit tx: Tx, reported: Reported) -> Outcome? {
   layout = layout_rows.load(edit tx, network)
   if not layout.valves.any(valve => valve.id == reported.valve) { return none }
 
-  // By the time of a retry, some of those repairs may have finished.
   operations = operations_rows.load(edit tx, network)
   Outcome {
     valve: details(edit tx, network, operations, reported.valve),
-    also_close: reported.added.intersection(operations.closed_valves()).keys().sorted(),
+    also_close: advice.also_close(reported.added, operations),
     outage: Outage.of(layout, operations),
   }
 }
