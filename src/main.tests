@@ -6,6 +6,7 @@ import server/db { Schema }
 import server/scenarios { TestClient, anonymous, kill, start }
 import server/test_db
 import ./clients { add_user, admin, admin_token, finish, report_leak, report_valve, set_up_town }
+import ./field_day
 import ./layout
 import ./sample
 
@@ -305,4 +306,11 @@ test "a repair's main and valves can't be removed until it's finished" {
     expect admin().put("/networks/town", json.encode(ring)).status() == 200
     expect crew.get("/networks/town/repairs/{id}").text_at("status") == "finished"
   })
+}
+
+// ## Everything together
+
+test "crews who do as they're told keep every leak isolated, and the outage is as reported" {
+  set_time_limit(5m)
+  with_server(() => field_day.play(u64(each(0..40)), steps: 25))
 }

@@ -1,0 +1,166 @@
+// Crews work on a random town, and turn its valves just as the server tells them to. After each
+// step, the town's water is compared with what the server says of it.
+import json { Json }
+import random
+import server/scenarios { Reply, TestClient, kill, start }
+import ./clients { add_user, admin, finish, report_leak, report_valve }
+import ./model { Pipe, Town }
+import ./operations { Condition }
+
+data Job { id: Int, main: Int, valves: Set<Text> }
+
+type Day {
+  rng: random.Rng,
+  crew: TestClient,
+  town: Town,
+  jobs: List<Job> = [],
+  closed: Set<Text> = Set(),  // as the valves really are
+  stuck_open: Set<Text> = Set(),
+  stuck_closed: Set<Text> = Set(),
+}
+
+fn new_pipe(edit rng: random.Rng, from: Int, to: Int) -> Pipe {
+  Pipe { from, to, has_from_valve: rng.below(4) > 0, has_to_valve: rng.below(4) > 0 }
+}
+
+fn add_loop(edit rng: random.Rng, edit town: Town) {
+  from = rng.below(town.node_count)
+  to = (from + 1 + rng.below(town.node_count - 1)) % town.node_count
+  town.pipes.push(new_pipe(edit rng, from, to))
+}
+
+fn new_town(edit rng: random.Rng) -> Town {
+  var town = Town { node_count: 3 + rng.below(6), reservoirs: [0], pipes: [] }
+  if rng.below(2) == 0 { town.reservoirs.push(town.node_count - 1) }
+  for node in 1..town.node_count {
+    earlier = rng.below(node)
+    town.pipes.push(new_pipe(edit rng, earlier, node))
+  }
+
+  for _ in 0..rng.below(5) { add_loop(edit rng, edit town) }
+
+  town
+}
+
+pub fn play(seed: u64, steps: Int) {
+  var rng = random.new(seed)
+  town = new_town(edit rng)
+  expect admin().put("/networks/town", town.body()).status() == 201
+
+  var day = Day { rng, crew: add_user("crew", :crew), town }
+  for _ in 0..steps {
+    match day.rng.below(12) {
+      0..=3 => day.find_leak()
+      4..=6 => day.finish_job()
+      7..=9 => day.try_valve()
+      10 => day.lay_main()
+      else => {
+        kill()
+        start([])
+      }
+    }
+
+    day.check_jobs()
+    day.check_outage()
+  }
+}
+
+fn names(reply: Reply, path: Str) -> Set<Text> {
+  listed = json.decode<List<Text>>(reply.json_at(path))
+  expect Set.of(listed).size == listed.size
+  Set.of(listed)
+}
+
+fn named_customers(reply: Reply) -> Set<Text> {
+  (households, sites) = (names(reply, "affected.households"), names(reply, "affected.tanker_sites"))
+  expect reply.int_at("affected.household_count") == households.size
+  expect not households.has("clinic") and sites.all(site => site == "clinic")
+  households.union(sites)
+}
+
+fn Day.closable(self) -> Set<Text> { Set.of(@town.valves()).difference(@stuck_open) }
+
+fn Day.find_leak(edit self) {
+  main = @rng.below(@town.pipes.size)
+  reply = report_leak(@crew, "{main}")
+  var valves = Set<Text>()
+  if reply.text_at("status") == "enclosed" {
+    valves = names(reply, "closing_list")
+    expect valves == @town.nearest_valves(main, @closable())
+  }
+
+  @closed.add_all(valves)
+  @jobs.push(Job { id: reply.int_at("id"), main, valves })
+}
+
+fn Day.finish_job(edit self) {
+  if @jobs.is_empty() { return }
+  at = @rng.below(@jobs.size)
+  reopen = names(finish(@crew, @jobs.remove(at).id), "reopen")
+  expect @jobs.all(job => not job.valves.has_any(reopen)) and not reopen.has_any(@stuck_closed)
+  @closed.remove_all(reopen)
+}
+
+fn Day.try_valve(edit self) {
+  // Most reports are about a valve that a crew has had to turn.
+  valves = if @rng.below(3) > 0 { @closed.union(@stuck_open).keys() } else { @town.valves() }
+  if valves.is_empty() { return }
+  valve = valves[@rng.below(valves.size)]
+  condition = [Condition.stuck_open, :stuck_open, :stuck_closed, :working][@rng.below(4)]
+  reply = report_valve(@crew, valve, condition)
+
+  @stuck_open.swap_remove(valve)
+  @stuck_closed.swap_remove(valve)
+  @closed.swap_remove(valve)
+  if condition is :stuck_open { @stuck_open.add(valve) }
+  if condition is :stuck_closed { @stuck_closed.add(valve) }
+  if condition is :stuck_closed or reply.json_at("valve.keep_closed") == "true" {
+    @closed.add(valve)
+  }
+
+  @closed.add_all(names(reply, "also_close"))
+}
+
+fn Day.lay_main(edit self) {
+  add_loop(edit @rng, edit @town)
+  @closed.add_all(names(admin().put("/networks/town", @town.body()), "also_close"))
+}
+
+fn Day.check_jobs(edit self) {
+  closable = @closable()
+  replies = @jobs.map(job => @crew.get("/networks/town/repairs/{job.id}"))
+  for at, edit job in @jobs {
+    can_isolate = not @town.wet_mains(closable).has(job.main)
+    expect replies[at].text_at("status") == if can_isolate { "enclosed" } else { "cannot_isolate" }
+
+    valves = names(replies[at], if can_isolate { "closing_list" } else { "keep_closed" })
+    nearest = if can_isolate { @town.nearest_valves(job.main, closable) } else { Set() }
+    expect valves == job.valves.intersection(closable).union(nearest)
+    expect @town.wet_mains(valves).has(job.main) != can_isolate
+    expect @town.wet_mains(@closed).has(job.main) != can_isolate
+    job.valves = valves
+  }
+
+  for at, job in @jobs {
+    but_for_it =
+      @town.dry_customers(@closed).difference(@town.dry_customers(@needed(except: job.id)))
+    expect named_customers(replies[at]) == @town.dry_customers(job.valves).union(but_for_it)
+  }
+}
+
+// The valves that have a reason to be closed.
+fn Day.needed(self, except: Int? = none) -> Set<Text> {
+  var needed = copy @stuck_closed
+  for job in @jobs {
+    if except != job.id { needed.add_all(job.valves) }
+  }
+
+  needed
+}
+
+fn Day.check_outage(self) {
+  outage = @crew.get("/networks/town/outage")
+  expect outage.int_at("repairs.size") == @jobs.size
+  expect names(outage, "closed_valves") == @closed and @closed == @needed()
+  expect named_customers(outage) == @town.dry_customers(@closed)
+}

@@ -1,0 +1,99 @@
+// A slow, plain picture of a town, written from SPEC.md and using none of the service's code.
+// Nodes and mains go by their numbers.
+import json { Json }
+
+pub data Pipe { from: Int, to: Int, has_from_valve: Bool, has_to_valve: Bool }
+
+// Each main has one household. The clinic draws from the first main and the second.
+pub data Town { node_count: Int, reservoirs: List<Int>, pipes: List<Pipe> }
+
+data End { main: Int, node: Int, valve: Text? }
+
+fn Town.ends(self) -> List<End> {
+  var ends = List<End>()
+  for main, pipe in @pipes {
+    for (node, has_valve) in [(pipe.from, pipe.has_from_valve), (pipe.to, pipe.has_to_valve)] {
+      ends.push(End { main, node, valve: if has_valve { "v{main}-{node}" } else { none } })
+    }
+  }
+
+  ends
+}
+
+pub fn Town.valves(self) -> List<Text> { @ends().filter_map(end => copy end.valve) }
+
+data Water { nodes: Set<Int>, mains: Set<Int> }
+
+// Lets water through each open end, over and over, for as long as it could go any further.
+fn Town.pour(self, take water: Water, closed: Set<Text>) -> Water {
+  ends = @ends()
+  for _ in ends {
+    for end in ends {
+      if end.valve is some(valve) and closed.has(valve) { continue }
+      if water.nodes.has(end.node) { water.mains.add(end.main) }
+      if water.mains.has(end.main) { water.nodes.add(end.node) }
+    }
+  }
+
+  water
+}
+
+pub fn Town.wet_mains(self, closed: Set<Text>) -> Set<Int> {
+  @pour(Water { nodes: Set.of(@reservoirs), mains: Set() }, closed).mains
+}
+
+// The valves that would have dye on just one side, if it were poured in at the leak.
+pub fn Town.nearest_valves(self, leak: Int, closable: Set<Text>) -> Set<Text> {
+  dye = @pour(Water { nodes: Set(), mains: Set.of([leak]) }, closable)
+  edge = @ends().filter(end => dye.mains.has(end.main) != dye.nodes.has(end.node))
+  Set.of(edge.filter_map(end => copy end.valve))
+}
+
+pub fn Town.dry_customers(self, closed: Set<Text>) -> Set<Text> {
+  wet = @wet_mains(closed)
+  var dry = Set<Text>()
+  for main in 0..@pipes.size {
+    if not wet.has(main) { dry.add("h{main}") }
+  }
+
+  if not wet.has(0) and not wet.has(1) { dry.add("clinic") }
+  dry
+}
+
+data MainBody { id: Text, from: Text, to: Text }
+data ValveBody { id: Text, main: Text, at: Text }
+data CustomerBody { id: Text, kind: Text, mains: List<Text> }
+
+data Body is Json {
+  reservoirs: List<Text>,
+  junctions: List<Text>,
+  mains: List<MainBody>,
+  valves: List<ValveBody>,
+  customers: List<CustomerBody>,
+}
+
+// Nodes and mains both get plain numbers as ids, so that mixing the two up would show.
+pub fn Town.body(self) -> Text {
+  var body = Body { reservoirs: [], junctions: [], mains: [], valves: [], customers: [] }
+  for node in 0..@node_count {
+    if @reservoirs.has(node) {
+      body.reservoirs.push("{node}")
+    } else {
+      body.junctions.push("{node}")
+    }
+  }
+
+  for main, pipe in @pipes {
+    body.mains.push(MainBody { id: "{main}", from: "{pipe.from}", to: "{pipe.to}" })
+    body.customers.push(CustomerBody { id: "h{main}", kind: "household", mains: ["{main}"] })
+  }
+
+  for end in @ends() {
+    if end.valve is some(id) {
+      body.valves.push(ValveBody { id, main: "{end.main}", at: "{end.node}" })
+    }
+  }
+
+  body.customers.push(CustomerBody { id: "clinic", kind: "priority_site", mains: ["0", "1"] })
+  json.encode(body)
+}
