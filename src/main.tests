@@ -2,6 +2,7 @@
 import json
 import keys { FakeKeys }
 import tasks
+import server/access_test { Customer }
 import server/db { Schema }
 import server/scenarios { TestClient, anonymous, kill, start }
 import server/test_db
@@ -313,4 +314,33 @@ test "a repair's main and valves can't be removed until it's finished" {
 test "crews who do as they're told keep every leak isolated, and the outage is as reported" {
   set_time_limit(5m)
   with_server(() => field_day.play(u64(each(0..40)), steps: 25))
+}
+
+// ## Roles
+
+fn set_up_roles(name: Str) -> Customer {
+  engineer = add_user("{name} engineer", :engineer)
+  (crew, planner) = (add_user("{name} crew", :crew), add_user("{name} planner", :planner))
+  var ring = sample.ring()
+  ring.reservoirs.push("spare")
+  _ = engineer.put("/networks/town", json.encode(ring))
+
+  id = report_leak(crew, "ab").int_at("id")
+  _ = (report_leak(crew, "spur"), report_valve(crew, "ab-b", :stuck_open), finish(crew, id))
+  for path in ["", "/outage", "/repairs", "/repairs/{id}", "/valves/ab-b"] {
+    expect planner.get("/networks/town{path}").status() == 200
+  }
+
+  Customer {
+    people: [engineer, crew, planner],
+    staff: [admin()],
+    staff_only: ["/accounts/*"],
+    refused: [(planner, "POST PUT PATCH DELETE /*"), (crew, "PUT /networks/:name")],
+  }
+}
+
+// This finds each route by itself, including any that's added later.
+test "planners only read, crews can't change a network, and only admins manage accounts" {
+  set_time_limit(5m)
+  access_test.run(with_server, set_up_roles, [:shared("/networks/*")])
 }
