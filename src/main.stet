@@ -18,10 +18,15 @@ import ./valves
 
 fn add_routes(edit router: http.Router<Text>) {
   accounts.add_routes(edit router)
-  networks.add_routes(edit router)
-  repairs.add_routes(edit router)
-  valves.add_routes(edit router)
-  outage.add_routes(edit router)
+
+  // Most of these load and search a whole network, which takes far more than a usual request.
+  router.with(http.Options { cpu: 10s, time_limit: 2m, memory: 1 << 30 }, group => {
+    networks.add_routes(edit group)
+    repairs.add_routes(edit group)
+    valves.add_routes(edit group)
+    outage.add_routes(edit group)
+  })
+
   router.health("/healthz", () => true)
 }
 
@@ -43,6 +48,7 @@ fn main() {
   // A change reads its whole network, so under serializable any two would conflict. They take turns
   // by the network's lock instead (see access.stet).
   var opened = db.open_from_settings(db.all_read_committed())
+  opened.idle_transaction_timeout = 30s  // A transaction stays open while its network is searched.
   opened.migrate<database.Migrations>()
 
   // Up to four cores serve requests. They share what's created above, and the database's

@@ -1,0 +1,45 @@
+#!/usr/bin/env python3
+"""Takes a network at the limits, with 50,000 mains and 200,000 customers, through every route."""
+import os
+import sys
+import time
+
+sys.dont_write_bytecode = True
+sys.path.insert(0, os.path.join(os.path.dirname(__file__), "lib"))
+from service import grid, running
+
+city = grid(side=158, customer_count=200_000)
+while len(city["mains"]) < 50_000:
+    twin = f"twin{len(city['mains'])}"
+    city["mains"].append({"id": twin, "from": "j0-0", "to": "j0-1"})
+    city["valves"] += [{"id": f"{twin}.{at}", "main": twin, "at": at} for at in ("j0-0", "j0-1")]
+city["junctions"] += [f"spare{n}" for n in range(50_000 - len(city["junctions"]))]
+
+with running() as server:
+    def call(method, path, body=None, expect=200):
+        began = time.monotonic()
+        reply = server.call(method, "/networks/city" + path, body, expect)
+        print(f"{time.monotonic() - began:5.1f} s  {method} {path}", flush=True)
+        return reply
+
+    call("PUT", "", city, 201)
+    assert len(call("GET", "")["valves"]) == 100_000
+
+    street = call("POST", "/repairs", {"main": "e80-80"}, 201)
+    assert street["closing_list"] == ["e80-80.from", "e80-80.to"]
+    assert street["affected"]["household_count"] == 4
+
+    stuck = call("PUT", "/valves/e80-80.to", {"condition": "stuck_open"})
+    assert stuck["also_close"] == ["e81-80.from", "s81-79.to", "s81-80.from"]
+
+    trunk = call("POST", "/repairs", {"main": "trunk"}, 201)
+    assert trunk["affected"]["household_count"] == 199_800
+    assert len(trunk["affected"]["tanker_sites"]) == 200
+    assert call("GET", "/outage")["affected"] == trunk["affected"]
+
+    assert call("PUT", "", city)["also_close"] == []
+    assert call("POST", f"/repairs/{trunk['id']}/finish")["reopen"] == ["trunk.from", "trunk.to"]
+    assert call("GET", "/outage")["affected"] == street["affected"]
+
+    city["junctions"].append("one-too-many")
+    assert call("PUT", "", city, 400)["field"] == "junctions"
