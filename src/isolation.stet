@@ -13,25 +13,39 @@ pub fn zone(pipes: Pipework, closable: Set<Text>, leak: Text) -> Set<Place> {
   pipes.spread(closable, [:main(leak)])
 }
 
-// Returns the nearest closable valves on every side of a leak in the main `leak`, or none if a
-// reservoir comes before them.
-pub fn enclose(pipes: Pipework, closable: Set<Text>, leak: Text) -> Set<Text>? {
-  claim (result is none) == pipes.is_fed(closable, :main(leak))
-  claim if result is some(valves) { not pipes.is_fed(valves, :main(leak)) }
-  claim if result is some(valves) {
-    every valve in valves { closable.has(valve) }
-  }
-
-  // No other way to isolate the leak keeps water in a place that this one leaves dry.
-  claim every other: Set<Text>, place: Place {
-    if result is some(valves)
-        and pipes.has_unique_valves()
-        and (every valve in other { closable.has(valve) })
+// Whether closing `valves` leaves water in every place that any way of isolating the leak would.
+pub spec fn spares_most(
+  pipes: Pipework,
+  closable: Set<Text>,
+  leak: Text,
+  valves: Set<Text>,
+) -> Bool {
+  every other: Set<Text>, place: Place {
+    if (every valve in other { closable.has(valve) })
         and not pipes.is_fed(other, :main(leak))
         and pipes.is_fed(other, place) {
       pipes.is_fed(valves, place)
     }
   }
+}
+
+// Whether `found` is a right answer to which valves to close around the leak.
+pub spec fn is_enclosure(
+  pipes: Pipework,
+  closable: Set<Text>,
+  leak: Text,
+  found: Set<Text>?,
+) -> Bool {
+  valves = found else return pipes.is_fed(closable, :main(leak))
+  (every valve in valves { closable.has(valve) })
+    and not pipes.is_fed(valves, :main(leak))
+    and (not pipes.has_unique_valves() or spares_most(pipes, closable, leak, valves))
+}
+
+// Returns the nearest closable valves on every side of a leak in the main `leak`, or none if a
+// reservoir comes before them.
+fn enclose(pipes: Pipework, closable: Set<Text>, leak: Text) -> Set<Text>? {
+  claim is_enclosure(pipes, closable, leak, result)
 
   area = zone(pipes, closable, leak)
   prove every reservoir in pipes.reservoirs {
@@ -72,4 +86,53 @@ pub fn enclose(pipes: Pipework, closable: Set<Text>, leak: Text) -> Set<Text>? {
   }
 
   valves
+}
+
+// Leaks in one zone have the same valves. Each zone is searched for just one of them, so the work
+// doesn't multiply when a large zone has many leaks.
+pub fn enclose_each(pipes: Pipework, closable: Set<Text>, leaks: [Text]) -> Map<Text, Set<Text>?> {
+  claim every leak in leaks { result.has(leak) }
+  claim every leak, valves in result { is_enclosure(pipes, closable, leak, valves) }
+
+  var found = Map<Text, Set<Text>?>()
+  for at, leak in leaks {
+    invariant every done in leaks[..at] { found.has(done) }
+    invariant every main, valves in found { is_enclosure(pipes, closable, main, valves) }
+
+    if found.has(leak) { continue }
+    (area, nearest) = (zone(pipes, closable, leak), enclose(pipes, closable, leak))
+    found[leak] = nearest
+    for other in leaks {
+      invariant found.has(leak) and every done in leaks[..at] { found.has(done) }
+      invariant every main, valves in found { is_enclosure(pipes, closable, main, valves) }
+
+      if area.has(:main(other)) {
+        proof shares_enclosure(pipes, closable, leak, other, nearest)
+        found[other] = nearest
+      }
+    }
+  }
+
+  found
+}
+
+proof fn shares_enclosure(
+  pipes: Pipework,
+  closable: Set<Text>,
+  leak: Text,
+  other: Text,
+  found: Set<Text>?,
+) {
+  require pipes.has_open_path(closable, :main(leak), :main(other)),
+    is_enclosure(pipes, closable, leak, found)
+  claim is_enclosure(pipes, closable, other, found)
+
+  prove every closed: Set<Text> {
+    if every valve in closed { closable.has(valve) } {
+      pipes.is_fed(closed, :main(leak)) == pipes.is_fed(closed, :main(other))
+    }
+  } by {
+    pipework.stays_open(pipes, closable, closed, :main(leak), :main(other))
+    pipework.fed_together(pipes, closed, :main(leak), :main(other))
+  }
 }

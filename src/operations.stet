@@ -5,7 +5,7 @@ import json { Json }
 import sql { Row }
 import ./isolation
 import ./layout { Valve }
-import ./pipework { Pipework }
+import ./pipework { Pipework, Place }
 
 pub type Condition = working | stuck_open | stuck_closed
 pub Condition is Json
@@ -34,32 +34,73 @@ pub fn Operations.closable(self, valves: [Valve]) -> Set<Text> {
   Set.of(valves.filter(valve => @condition(valve.id) != :stuck_open).map(valve => valve.id))
 }
 
-// Returns the repair with the valves that enclose its leak today. It also keeps the ones that it
-// had, since its crew may have closed those and be in the trench.
-pub fn Repair.widened(self, pipes: Pipework, closable: Set<Text>) -> Repair {
-  claim result.id == @id and result.main == @main
-  claim if result.status is :enclosed { not pipes.is_fed(result.valves, :main(@main)) }
-  claim result.status
-    == if pipes.is_fed(closable, :main(@main)) { :cannot_isolate } else { :enclosed }
-  claim every valve in result.valves { closable.has(valve) }
-  claim every valve in @valves {
-    if closable.has(valve) { result.valves.has(valve) }
+// What a repair has to be, once it's been brought up to date from `before`.
+pub spec fn Repair.is_update_of(
+  self,
+  before: Repair,
+  pipes: Pipework,
+  closable: Set<Text>,
+) -> Bool {
+  leak = Place.main(before.main)
+  @id == before.id
+    and @main == before.main
+    and @status == (if pipes.is_fed(closable, leak) { :cannot_isolate } else { :enclosed })
+    // Closing the listed valves leaves no open path from any reservoir to the leak.
+    and (@status != :enclosed or not pipes.is_fed(@valves, leak))
+    // It lists no valve that's stuck open, and lets go of no other.
+    and (every valve in @valves { closable.has(valve) })
+    and (every valve in before.valves { not closable.has(valve) or @valves.has(valve) })
+    // A first list leaves as few taps dry as can be.
+    and (not (before.valves.is_empty() and pipes.has_unique_valves())
+      or isolation.spares_most(pipes, closable, @main, @valves))
+}
+
+// Returns the active repairs, each with the valves that enclose its leak today.
+pub fn Operations.widened(self, pipes: Pipework, closable: Set<Text>) -> List<Repair> {
+  claim result.size == @active.size
+  claim every at, repair in result { repair.is_update_of(@active[at], pipes, closable) }
+
+  leaks = @active.map(repair => repair.main)
+  nearest = isolation.enclose_each(pipes, closable, leaks)
+  var repairs = List<Repair>()
+  for at, repair in @active {
+    invariant repairs.size == at
+    invariant every done, widened in repairs {
+      widened.is_update_of(@active[done], pipes, closable)
+    }
+
+    repairs.push(repair.widened(pipes, closable, nearest[repair.main]))
   }
 
-  // A first list is the nearest valves, and nothing more.
-  claim if @valves.is_empty() and isolation.enclose(pipes, closable, @main) is some(nearest) {
-    result.valves == nearest
-  }
+  repairs
+}
+
+// A repair also keeps the valves that it had, since its crew may have closed those and be in the
+// trench.
+fn Repair.widened(self, pipes: Pipework, closable: Set<Text>, nearest: Set<Text>?) -> Repair {
+  proved require isolation.is_enclosure(pipes, closable, @main, nearest)
+  claim result.is_update_of(self, pipes, closable)
 
   kept = @valves.intersection(closable)
-  nearest = isolation.enclose(pipes, closable, @main)
-    else return Repair { id: @id, main: @main, status: :cannot_isolate, valves: kept }
+  around = nearest else {
+    prove every other: Set<Text> {
+      if every valve in other { closable.has(valve) } { pipes.is_fed(other, :main(@main)) }
+    } by {
+      pipework.stays_fed(pipes, closable, other)
+    }
 
-  valves = kept.union(nearest)
-  prove every reservoir in pipes.reservoirs {
-    not pipes.has_open_path(valves, :node(reservoir), :main(@main))
+    return Repair { id: @id, main: @main, status: :cannot_isolate, valves: kept }
+  }
+
+  valves = kept.union(around)
+  proof pipework.stays_fed(pipes, valves, around)
+  proof pipework.stays_fed(pipes, closable, around)
+  prove if @valves.is_empty() {
+    every place: Place {
+      if pipes.is_fed(around, place) { pipes.is_fed(valves, place) }
+    }
   } by {
-    pipework.stays_open(pipes, valves, nearest, :node(reservoir), :main(@main))
+    pipework.stays_fed(pipes, around, valves)
   }
 
   Repair { id: @id, main: @main, status: :enclosed, valves }

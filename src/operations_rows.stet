@@ -8,7 +8,7 @@ import ./layout { Layout }
 import ./operations { Condition, Operations, Repair }
 import ./pipework { Pipework }
 
-// Some changes go over every active repair, and this bounds that work.
+// A change goes over every active repair, and this bounds that work.
 const max_active_repairs = 1_000
 
 data Stuck is Row { id: Text, condition: Condition }
@@ -25,30 +25,29 @@ pub fn load(edit tx: Tx, network: Network) -> Operations {
 
 // Adds a repair for a leak in `main`, and returns its id.
 pub fn add_repair(edit tx: Tx, locked: Locked, layout: Layout, main: Text) -> Int {
-  operations = load(edit tx, locked.network)
-  if operations.active.size >= max_active_repairs {
+  if load(edit tx, locked.network).active.size >= max_active_repairs {
     fail error.conflict(
       "a network can have {max_active_repairs} active repairs",
       code: "too_many_repairs",
     )
   }
 
-  unplanned = Repair { id: 0, main, status: :cannot_isolate, valves: Set() }
-  planned = unplanned.widened(Pipework.of(layout), operations.closable(layout.valves))
-  row.required(tx.execute_one<Int>("""
+  // It starts with no valves, and gets them as any other repair would.
+  id = row.required(tx.execute_one<Int>("""
     insert into {locked.repairs()} (network_id, main, status, valves)
-    values ({locked.network.id}, {main}, {planned.status}, {planned.valves}::text[]) returning id
+    values ({locked.network.id}, {main}, 'cannot_isolate', array[]::text[]) returning id
     """))
+  _ = widen_repairs(edit tx, locked, layout)
+  id
 }
 
 // Brings every active repair up to date with the layout and its valves' conditions. Returns the
 // valves that were added to any of them.
 pub fn widen_repairs(edit tx: Tx, locked: Locked, layout: Layout) -> Set<Text> {
   operations = load(edit tx, locked.network)
-  (pipes, closable) = (Pipework.of(layout), operations.closable(layout.valves))
   var added = Set<Text>()
-  for repair in operations.active {
-    widened = repair.widened(pipes, closable)
+  for at, widened in operations.widened(Pipework.of(layout), operations.closable(layout.valves)) {
+    repair = operations.active[at]
     if widened == repair { continue }
     added.add_all(widened.valves.difference(repair.valves))
     tx.must_change("""

@@ -43,3 +43,15 @@ with running() as server:
 
     city["junctions"].append("one-too-many")
     assert call("PUT", "", city, 400)["field"] == "junctions"
+
+with running() as server:
+    # With hardly any valves, every leak's zone is the whole city.
+    server.call("PUT", "/networks/bare", grid(side=2, customer_count=1, with_valves=False), 201)
+    for _ in range(1_000):
+        server.call("POST", "/networks/bare/repairs", {"main": "e0-0"}, 201)
+    refusal = server.call("POST", "/networks/bare/repairs", {"main": "e0-0"}, 409)
+    assert refusal["code"] == "too_many_repairs"
+
+    server.call("PUT", "/networks/bare", grid(side=158, customer_count=1, with_valves=False))
+    stuck = server.call("PUT", "/networks/bare/valves/trunk.to", {"condition": "stuck_open"})
+    assert [repair["closing_list"] for repair in stuck["outage"]["repairs"]] == [["trunk.from"]] * 1_000

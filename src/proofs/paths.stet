@@ -248,3 +248,33 @@ proof fn flows_outside(
     prove every outlet in outlets { pipework.joins(from, outlet.to, outlet.valve) }
   }
 }
+
+pub proof fn fed_together(pipework: Pipework, closed: Set<Text>, a: Place, b: Place) {
+  require pipework.has_open_path(closed, a, b)
+  claim pipework.is_fed(closed, a) == pipework.is_fed(closed, b)
+
+  runs_backward(pipework, closed, a, b)
+  prove every reservoir in pipework.reservoirs {
+    pipework.has_open_path(closed, :node(reservoir), a)
+      == pipework.has_open_path(closed, :node(reservoir), b)
+  } by {
+    joins_up(pipework, closed, :node(reservoir), a, b)
+    joins_up(pipework, closed, :node(reservoir), b, a)
+  }
+}
+
+// Opening valves leaves no place dry that was fed.
+pub proof fn stays_fed(pipework: Pipework, more: Set<Text>, fewer: Set<Text>) {
+  require every valve in fewer { more.has(valve) }
+  claim every place: Place {
+    if pipework.is_fed(more, place) { pipework.is_fed(fewer, place) }
+  }
+
+  prove every place: Place, reservoir: Text {
+    if pipework.has_open_path(more, :node(reservoir), place) {
+      pipework.has_open_path(fewer, :node(reservoir), place)
+    }
+  } by {
+    stays_open(pipework, more, fewer, :node(reservoir), place)
+  }
+}
