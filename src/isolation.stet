@@ -52,21 +52,20 @@ fn enclose(pipes: Pipework, closable: Set<Text>, leak: Text) -> Set<Text>? {
     area.has(:node(reservoir)) == pipes.has_open_path(closable, :node(reservoir), :main(leak))
   } by {
     pipework.runs_backward(pipes, closable, :node(reservoir), :main(leak))
-    pipework.runs_backward(pipes, closable, :main(leak), :node(reservoir))
   }
 
   if pipes.reservoirs.any(reservoir => area.has(:node(reservoir))) { return none }
 
   valves = pipes.valves_around(area)
   proof pipework.edge_seals(pipes, closable, area, valves)
-  proof pipework.reaches_itself(pipes, closable, :main(leak))
   proof pipework.stays_inside(pipes, valves, area, :main(leak))
+
+  // Those valves seal the zone, and it has no reservoir in it.
   prove every reservoir in pipes.reservoirs {
     not pipes.has_open_path(valves, :node(reservoir), :main(leak))
-  } by {
-    pipework.runs_backward(pipes, valves, :node(reservoir), :main(leak))
   }
 
+  // Any way of isolating the leak leaves its whole zone dry, so it has no use for these valves.
   prove every other: Set<Text>, place: Place {
     if pipes.has_unique_valves()
         and (every valve in other { closable.has(valve) })
@@ -79,7 +78,6 @@ fn enclose(pipes: Pipework, closable: Set<Text>, leak: Text) -> Set<Text>? {
       if area.has(inside) { pipes.has_open_path(other, inside, :main(leak)) }
     } by {
       pipework.stays_open(pipes, closable, other, :main(leak), inside)
-      pipework.runs_backward(pipes, other, :main(leak), inside)
     }
 
     pipework.edge_spares(pipes, other, area, valves, :main(leak), place)
@@ -103,7 +101,6 @@ pub fn enclose_each(pipes: Pipework, closable: Set<Text>, leaks: [Text]) -> Map<
     (area, nearest) = (zone(pipes, closable, leak), enclose(pipes, closable, leak))
     found[leak] = nearest
     for other in leaks {
-      invariant found.has(leak) and every done in leaks[..at] { found.has(done) }
       invariant every main, valves in found { is_enclosure(pipes, closable, main, valves) }
 
       if area.has(:main(other)) {

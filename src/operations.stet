@@ -65,9 +65,6 @@ pub fn Operations.widened(self, pipes: Pipework, closable: Set<Text>) -> List<Re
   var repairs = List<Repair>()
   for at, repair in @active {
     invariant repairs.size == at
-    invariant every done, widened in repairs {
-      widened.is_update_of(@active[done], pipes, closable)
-    }
 
     repairs.push(repair.widened(pipes, closable, nearest[repair.main]))
   }
@@ -82,19 +79,11 @@ fn Repair.widened(self, pipes: Pipework, closable: Set<Text>, nearest: Set<Text>
   claim result.is_update_of(self, pipes, closable)
 
   kept = @valves.intersection(closable)
-  around = nearest else {
-    prove every other: Set<Text> {
-      if every valve in other { closable.has(valve) } { pipes.is_fed(other, :main(@main)) }
-    } by {
-      pipework.stays_fed(pipes, closable, other)
-    }
-
-    return Repair { id: @id, main: @main, status: :cannot_isolate, valves: kept }
-  }
+  around = nearest
+    else return Repair { id: @id, main: @main, status: :cannot_isolate, valves: kept }
 
   valves = kept.union(around)
   proof pipework.stays_fed(pipes, valves, around)
-  proof pipework.stays_fed(pipes, closable, around)
   prove if @valves.is_empty() {
     every place: Place {
       if pipes.is_fed(around, place) { pipes.is_fed(valves, place) }

@@ -86,7 +86,6 @@ pub fn Pipework.of(layout: Layout) -> Pipework {
 
   var pipework = Pipework { outlets: Map(), reservoirs: layout.reservoirs }
   for at, main in layout.mains {
-    invariant pipework.reservoirs == layout.reservoirs
     invariant every done in layout.mains[..at] {
       pipework.joins(:main(done.id), :node(done.from), valves.get((done.id, done.from)))
         and pipework.joins(:main(done.id), :node(done.to), valves.get((done.id, done.to)))
@@ -188,6 +187,5 @@ fn Pipework.valves_out_of(self, area: Set<Place>, from: Place) -> List<Text> {
   }
 
   outlets = @outlets.get(from) else return []
-  prove every outlet in outlets { @joins(from, outlet.to, outlet.valve) }
   outlets.filter_map(outlet => if area.has(outlet.to) { none } else { copy outlet.valve })
 }

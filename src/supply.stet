@@ -57,7 +57,6 @@ fn wet_places(pipes: Pipework, closed: Set<Text>) -> Set<Place> {
   claim every place: Place { result.has(place) == pipes.is_fed(closed, place) }
 
   starts = pipes.reservoirs.map(reservoir => Place.node(reservoir))
-  prove every reservoir in pipes.reservoirs { starts.has(:node(reservoir)) }
   pipes.spread(closed, starts)
 }
 

@@ -93,25 +93,12 @@ pub proof fn runs_backward(pipework: Pipework, closed: Set<Text>, from: Place, t
 
   prove every a: Place, b: Place {
     if pipework.flows(closed, a, b) { pipework.flows(closed, b, a) }
-  } by {
-    flows_back(pipework, closed, a, b)
   }
 
   prove every path: Path {
     if pipework.is_open_path(closed, path, from, to) { pipework.has_open_path(closed, to, from) }
   } by {
     prove pipework.is_open_path(closed, Path { places: path.places.reversed() }, to, from)
-  }
-}
-
-proof fn flows_back(pipework: Pipework, closed: Set<Text>, from: Place, to: Place) {
-  require pipework.flows(closed, from, to)
-  claim pipework.flows(closed, to, from)
-
-  if pipework.outlets.get(from) is some(outlets) {
-    prove every outlet in outlets { pipework.joins(outlet.to, from, outlet.valve) } by {
-      prove pipework.joins(from, outlet.to, outlet.valve)
-    }
   }
 }
 
@@ -125,10 +112,6 @@ pub proof fn stays_open(
 ) {
   require every valve in fewer { more.has(valve) }
   claim if pipework.has_open_path(more, from, to) { pipework.has_open_path(fewer, from, to) }
-
-  prove every path: Path {
-    if pipework.is_open_path(more, path, from, to) { pipework.is_open_path(fewer, path, from, to) }
-  }
 }
 
 pub proof fn joins_up(pipework: Pipework, closed: Set<Text>, from: Place, via: Place, to: Place) {
@@ -168,22 +151,6 @@ pub proof fn edge_seals(
   claim pipework.is_sealed(edge, area)
   claim every valve: Text {
     if pipework.is_on_edge(area, valve) { closable.has(valve) }
-  }
-
-  prove every from: Place, to: Place, valve: Text? {
-    if area.has(from) and not area.has(to) and pipework.joins(from, to, valve) {
-      valve is some(id) and closable.has(id) and edge.has(id)
-    }
-  } by {
-    prove not pipework.flows(closable, from, to)
-  }
-
-  prove every from: Place, to: Place {
-    if area.has(from) and pipework.flows(edge, from, to) { area.has(to) }
-  } by {
-    if pipework.outlets.get(from) is some(outlets) {
-      prove every outlet in outlets { pipework.joins(from, outlet.to, outlet.valve) }
-    }
   }
 }
 
@@ -243,10 +210,6 @@ proof fn flows_outside(
   require every valve in edge { pipework.is_on_edge(area, valve) }
   require pipework.flows(other, from, to), not area.has(from), not area.has(to)
   claim pipework.flows(edge, from, to)
-
-  if pipework.outlets.get(from) is some(outlets) {
-    prove every outlet in outlets { pipework.joins(from, outlet.to, outlet.valve) }
-  }
 }
 
 pub proof fn fed_together(pipework: Pipework, closed: Set<Text>, a: Place, b: Place) {
@@ -259,7 +222,6 @@ pub proof fn fed_together(pipework: Pipework, closed: Set<Text>, a: Place, b: Pl
       == pipework.has_open_path(closed, :node(reservoir), b)
   } by {
     joins_up(pipework, closed, :node(reservoir), a, b)
-    joins_up(pipework, closed, :node(reservoir), b, a)
   }
 }
 
@@ -274,7 +236,5 @@ pub proof fn stays_fed(pipework: Pipework, more: Set<Text>, fewer: Set<Text>) {
     if pipework.has_open_path(more, :node(reservoir), place) {
       pipework.has_open_path(fewer, :node(reservoir), place)
     }
-  } by {
-    stays_open(pipework, more, fewer, :node(reservoir), place)
   }
 }
