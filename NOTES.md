@@ -15,7 +15,10 @@ SPEC.md is silent on these. Each has the answer that the service gives today.
 - **Who is affected by one repair among several?** Those whom it would leave dry by itself, and
   those who would have water but for it. Someone who is cut off twice over by combinations of
   repairs may be on no repair's list, so tankers should be planned from the network's outage.
-- **When is a valve closed?** From the moment that it's listed. Crews don't confirm each valve.
+- **When is a valve closed?** From the moment that it's listed. Crews don't confirm each valve, so
+  the service can't know whether one has been reopened yet. A list to reopen is right when it's
+  sent, but a leak that's reported a minute later may need one of those valves. A crew should look
+  its repair or the valve up again just before opening it.
 
 ## Rules that must always hold
 1. Once I've closed the listed valves, no water can get from any reservoir to my leak.
@@ -26,3 +29,20 @@ SPEC.md is silent on these. Each has the answer that the service gives today.
 5. A household that is dry under several shutdowns counts once.
 6. A leak's first closing list leaves no tap dry that another safe choice of valves would spare.
 7. Only engineers change a network, and only crews and engineers report on it.
+
+## Other rules
+- An id is 1 to 64 ASCII letters, digits, `-`, `_` or `.`, and begins with a letter or digit. Case
+  matters. Reservoirs and junctions share one set of ids, and mains, valves and customers each have
+  their own.
+- A main joins two different nodes, and each of its ends has at most one valve. For a valve in the
+  middle of a street, split the main at a junction.
+- A customer has 1 to 8 mains, and a network is refused if no reservoir could ever reach one of
+  its customers.
+- Water flows both ways in any main, and reservoirs never run out. Pressure isn't modeled.
+- A closing list has every valve on the edge of the leak's zone, including those that only lead to
+  a dead end, since that water would drain into the trench.
+- Two reports of a leak in one main are two repairs. Finishing a repair twice changes nothing.
+- Replacing a network keeps its repairs, and the conditions of valves that keep their ids. It's
+  refused if it leaves out an active repair's main or one of its valves. If two engineers replace
+  it, the later one wins.
+- Every account can read every network.
