@@ -55,6 +55,8 @@ pub data Layout is Json {
 
 pub spec fn Main.ends_at(self, node: Text) -> Bool { @from == node or @to == node }
 
+pub spec fn Valve.sits_at(self, main: Text, node: Text) -> Bool { @main == main and @at == node }
+
 spec fn Layout.has_node(self, id: Text) -> Bool {
   (any reservoir in @reservoirs { reservoir == id })
     or any junction in @junctions { junction == id }

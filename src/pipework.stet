@@ -1,6 +1,6 @@
 // Where water can go. This is a network's mains and nodes as a graph, whose edges are the joints
 // between them. A valve sits in a joint, and water flows either way through any that isn't closed.
-part proofs/paths
+part proofs/layouts, proofs/paths
 
 import graph
 import ./layout { Layout, Valve }
@@ -52,7 +52,7 @@ pub spec fn Pipework.is_fed(self, closed: Set<Text>, place: Place) -> Bool {
   any reservoir in @reservoirs { @has_open_path(closed, :node(reservoir), place) }
 }
 
-// Whether no valve's id is in two joints, as is so of any layout that's been accepted.
+// Whether no valve's id is in two joints.
 pub spec fn Pipework.has_unique_valves(self) -> Bool {
   every a: Place, b: Place, c: Place, d: Place, valve: Text {
     if @joins(a, b, some(valve)) and @joins(c, d, some(valve)) { c == a or d == a }
@@ -66,24 +66,37 @@ pub spec fn Pipework.is_sealed(self, closed: Set<Text>, area: Set<Place>) -> Boo
   }
 }
 
+// Whether the main ends at the node, with that valve there, or with none.
+spec fn has_joint(layout: Layout, main: Text, node: Text, id: Text?) -> Bool {
+  layout.has_end(main, node) and match id {
+    some(named) => any valve in layout.valves { valve.sits_at(main, node) and valve.id == named }
+    none => every valve in layout.valves { not valve.sits_at(main, node) }
+  }
+}
+
+spec fn is_joint(layout: Layout, from: Place, to: Place, valve: Text?) -> Bool {
+  (from is :main(main) and to is :node(node) and has_joint(layout, main, node, valve))
+    or (from is :node(node) and to is :main(main) and has_joint(layout, main, node, valve))
+}
+
+// Whether it has the layout's reservoirs, joints and valves, and no others.
+pub spec fn Pipework.is_graph_of(self, layout: Layout) -> Bool {
+  @reservoirs == layout.reservoirs and every from: Place, to: Place, valve: Text? {
+    @joins(from, to, valve) == is_joint(layout, from, to, valve)
+  }
+}
+
 pub fn Pipework.of(layout: Layout) -> Pipework {
   claim result.reservoirs == layout.reservoirs
+  claim if layout.is_valid() { result.is_graph_of(layout) and result.has_unique_valves() }
 
-  // No main is left out, so a path that the layout has can't be overlooked.
+  // No main is left out, even of a layout that isn't valid.
   claim every main in layout.mains {
     result.has_end(layout.valves, main.id, main.from)
       and result.has_end(layout.valves, main.id, main.to)
   }
 
-  var valves = Map<(Text, Text), Text>()
-  for valve in layout.valves {
-    invariant every end, id in valves {
-      any other in layout.valves { other.id == id and other.main == end.0 and other.at == end.1 }
-    }
-
-    valves[(valve.main, valve.at)] = valve.id
-  }
-
+  valves = valves_by_end(layout.valves)
   var pipework = Pipework { outlets: Map(), reservoirs: layout.reservoirs }
   for at, main in layout.mains {
     invariant every done in layout.mains[..at] {
@@ -91,11 +104,50 @@ pub fn Pipework.of(layout: Layout) -> Pipework {
         and pipework.joins(:main(done.id), :node(done.to), valves.get((done.id, done.to)))
     }
 
+    invariant every from: Place, to: Place, valve: Text? {
+      if pipework.joins(from, to, valve) { is_joint(layout, from, to, valve) }
+    }
+
+    prove has_joint(layout, main.id, main.from, valves.get((main.id, main.from)))
+    prove has_joint(layout, main.id, main.to, valves.get((main.id, main.to)))
     pipework.join(:main(main.id), :node(main.from), valves.get((main.id, main.from)))
     pipework.join(:main(main.id), :node(main.to), valves.get((main.id, main.to)))
   }
 
+  prove every main: Text, node: Text, valve: Text? {
+    if layout.is_valid() and has_joint(layout, main, node, valve) {
+      pipework.joins(:main(main), :node(node), valve)
+    }
+  } by {
+    prove valves.get((main, node)) == valve
+  }
+
+  prove if layout.is_valid() { pipework.is_graph_of(layout) }
+  prove if layout.is_valid() { pipework.has_unique_valves() } by {
+    keeps_valves_apart(pipework, layout)
+  }
+
   pipework
+}
+
+// Returns the valves' ids, by their mains and nodes.
+fn valves_by_end(valves: [Valve]) -> Map<(Text, Text), Text> {
+  claim every valve in valves { result.has((valve.main, valve.at)) }
+  claim every end, id in result {
+    any valve in valves { valve.id == id and valve.sits_at(end.0, end.1) }
+  }
+
+  var by_end = Map<(Text, Text), Text>()
+  for at, valve in valves {
+    invariant every done in valves[..at] { by_end.has((done.main, done.at)) }
+    invariant every end, id in by_end {
+      any other in valves { other.id == id and other.sits_at(end.0, end.1) }
+    }
+
+    by_end[(valve.main, valve.at)] = valve.id
+  }
+
+  by_end
 }
 
 // Whether the main is joined to the node, either directly or by a valve that was entered there.
@@ -106,9 +158,11 @@ pub spec fn Pipework.has_end(self, valves: [Valve], main: Text, node: Text) -> B
 }
 
 fn Pipework.join(edit self, a: Place, b: Place, valve: Text?) {
-  claim @joins(a, b, valve) and @reservoirs == old @reservoirs
+  claim @reservoirs == old @reservoirs
   claim every from: Place, to: Place, other: Text? {
-    if (old self).joins(from, to, other) { @joins(from, to, other) }
+    @joins(from, to, other)
+      == ((old self).joins(from, to, other)
+        or (other == valve and ((from == a and to == b) or (from == b and to == a))))
   }
 
   @outlets.get_or_insert(a, []).push(Outlet { to: b, valve })
