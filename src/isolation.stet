@@ -1,6 +1,7 @@
 // Which valves to close around a leak. Throughout, `closable` is the valves that can hold water
 // back, which is all but those that are stuck open.
-import ./pipework { Pipework, Place }
+import ./pipework { Pipework }
+import ./water { Place }
 
 // The leak's zone: all that water can reach it from, even with every closable valve closed.
 pub fn zone(pipes: Pipework, closable: Set<Text>, leak: Text) -> Set<Place> {

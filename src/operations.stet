@@ -5,7 +5,8 @@ import json { Json }
 import sql { Row }
 import ./isolation
 import ./layout { Valve }
-import ./pipework { Pipework, Place }
+import ./pipework { Pipework }
+import ./water { Place }
 
 pub type Condition = working | stuck_open | stuck_closed
 pub Condition is Json

@@ -4,8 +4,7 @@ part proofs/layouts, proofs/paths
 
 import graph
 import ./layout { Layout, Valve }
-
-pub type Place = node(Text) | main(Text)
+import ./water { Path, Place }
 
 // One direction of a joint, as seen from the place at its other side.
 pub data Outlet { to: Place, valve: Text? }
@@ -26,8 +25,6 @@ pub spec fn Pipework.flows(self, closed: Set<Text>, from: Place, to: Place) -> B
     outlet.to == to and not (outlet.valve is some(valve) and closed.has(valve))
   }
 }
-
-pub spec data Path { places: List<Place> }
 
 pub spec fn Pipework.is_open_path(
   self,
@@ -80,15 +77,26 @@ spec fn is_joint(layout: Layout, from: Place, to: Place, valve: Text?) -> Bool {
 }
 
 // Whether it has the layout's reservoirs, joints and valves, and no others.
-pub spec fn Pipework.is_graph_of(self, layout: Layout) -> Bool {
+spec fn Pipework.is_graph_of(self, layout: Layout) -> Bool {
   @reservoirs == layout.reservoirs and every from: Place, to: Place, valve: Text? {
     @joins(from, to, valve) == is_joint(layout, from, to, valve)
   }
 }
 
+// Whether water goes just where it would in the layout, whichever valves are closed.
+pub spec fn Pipework.flows_like(self, layout: Layout) -> Bool {
+  (every closed: Set<Text>, from: Place, to: Place {
+    @has_open_path(closed, from, to) == water.has_open_path(layout, closed, from, to)
+  })
+    and every closed: Set<Text>, place: Place {
+      @is_fed(closed, place) == water.is_fed(layout, closed, place)
+    }
+}
+
 pub fn Pipework.of(layout: Layout) -> Pipework {
   claim result.reservoirs == layout.reservoirs
   claim if layout.is_valid() { result.is_graph_of(layout) and result.has_unique_valves() }
+  claim if layout.is_valid() { result.flows_like(layout) }
 
   // No main is left out, even of a layout that isn't valid.
   claim every main in layout.mains {
@@ -126,6 +134,8 @@ pub fn Pipework.of(layout: Layout) -> Pipework {
   prove if layout.is_valid() { pipework.has_unique_valves() } by {
     keeps_valves_apart(pipework, layout)
   }
+
+  prove if layout.is_valid() { pipework.flows_like(layout) } by { has_same_paths(pipework, layout) }
 
   pipework
 }

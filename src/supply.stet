@@ -2,7 +2,8 @@
 // shutdowns on a loop can cut off someone whom neither would alone.
 import json { Json }
 import ./layout { Customer, CustomerKind }
-import ./pipework { Pipework, Place }
+import ./pipework { Pipework }
+import ./water { Place }
 
 pub type Affected {
   pub readonly household_count: Int,
