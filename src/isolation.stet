@@ -1,5 +1,6 @@
 // Which valves to close around a leak. Throughout, `closable` is the valves that can hold water
 // back, which is all but those that are stuck open.
+import ./layout { Layout }
 import ./pipework { Pipework }
 import ./water { Place }
 
@@ -14,13 +15,8 @@ pub fn zone(pipes: Pipework, closable: Set<Text>, leak: Text) -> Set<Place> {
   pipes.spread(closable, [:main(leak)])
 }
 
-// Whether closing `valves` leaves water in every place that any way of isolating the leak would.
-pub spec fn spares_most(
-  pipes: Pipework,
-  closable: Set<Text>,
-  leak: Text,
-  valves: Set<Text>,
-) -> Bool {
+// This and `is_enclosure` say of a graph what their namesakes in water.stet say of a layout.
+spec fn spares_most(pipes: Pipework, closable: Set<Text>, leak: Text, valves: Set<Text>) -> Bool {
   every other: Set<Text>, place: Place {
     if (every valve in other { closable.has(valve) })
         and not pipes.is_fed(other, :main(leak))
@@ -30,13 +26,7 @@ pub spec fn spares_most(
   }
 }
 
-// Whether `found` is a right answer to which valves to close around the leak.
-pub spec fn is_enclosure(
-  pipes: Pipework,
-  closable: Set<Text>,
-  leak: Text,
-  found: Set<Text>?,
-) -> Bool {
+spec fn is_enclosure(pipes: Pipework, closable: Set<Text>, leak: Text, found: Set<Text>?) -> Bool {
   valves = found else return pipes.is_fed(closable, :main(leak))
   (every valve in valves { closable.has(valve) })
     and not pipes.is_fed(valves, :main(leak))
@@ -87,9 +77,27 @@ fn enclose(pipes: Pipework, closable: Set<Text>, leak: Text) -> Set<Text>? {
   valves
 }
 
+// Returns the valves to close around each leak, or none for one that can't be isolated.
+pub fn enclose_leaks(layout: Layout, closable: Set<Text>, leaks: [Text]) -> Map<Text, Set<Text>?> {
+  claim every leak in leaks { result.has(leak) }
+  claim every leak, valves in result {
+    if layout.is_valid() { water.is_enclosure(layout, closable, leak, valves) }
+  }
+
+  pipes = Pipework.of(layout)
+  found = enclose_each(pipes, closable, leaks)
+  prove every leak, valves in found {
+    if layout.is_valid() { water.is_enclosure(layout, closable, leak, valves) }
+  } by {
+    encloses_in_layout(pipes, layout, closable, leak, valves)
+  }
+
+  found
+}
+
 // Leaks in one zone have the same valves. Each zone is searched for just one of them, so the work
 // doesn't multiply when a large zone has many leaks.
-pub fn enclose_each(pipes: Pipework, closable: Set<Text>, leaks: [Text]) -> Map<Text, Set<Text>?> {
+fn enclose_each(pipes: Pipework, closable: Set<Text>, leaks: [Text]) -> Map<Text, Set<Text>?> {
   claim every leak in leaks { result.has(leak) }
   claim every leak, valves in result { is_enclosure(pipes, closable, leak, valves) }
 
@@ -133,4 +141,16 @@ proof fn shares_enclosure(
     pipework.stays_open(pipes, closable, closed, :main(leak), :main(other))
     pipework.fed_together(pipes, closed, :main(leak), :main(other))
   }
+}
+
+proof fn encloses_in_layout(
+  pipes: Pipework,
+  layout: Layout,
+  closable: Set<Text>,
+  leak: Text,
+  found: Set<Text>?,
+) {
+  require pipes.flows_like(layout), pipes.has_unique_valves()
+  require is_enclosure(pipes, closable, leak, found)
+  claim water.is_enclosure(layout, closable, leak, found)
 }

@@ -4,8 +4,7 @@
 import json { Json }
 import sql { Row }
 import ./isolation
-import ./layout { Valve }
-import ./pipework { Pipework }
+import ./layout { Layout, Valve }
 import ./water { Place }
 
 pub type Condition = working | stuck_open | stuck_closed
@@ -35,39 +34,47 @@ pub fn Operations.closable(self, valves: [Valve]) -> Set<Text> {
   Set.of(valves.filter(valve => @condition(valve.id) != :stuck_open).map(valve => valve.id))
 }
 
+// Whether a crew can rely on the repair's status and its valves.
+pub spec fn Repair.is_sound(self, layout: Layout, closable: Set<Text>) -> Bool {
+  leak = Place.main(@main)
+  @status == (if water.is_fed(layout, closable, leak) { :cannot_isolate } else { :enclosed })
+    // Closing the listed valves leaves no open path from any reservoir to the leak.
+    and (@status != :enclosed or not water.is_fed(layout, @valves, leak))
+    // It lists no valve that's stuck open.
+    and every valve in @valves { closable.has(valve) }
+}
+
 // What a repair has to be, once it's been brought up to date from `before`.
-pub spec fn Repair.is_update_of(
-  self,
-  before: Repair,
-  pipes: Pipework,
-  closable: Set<Text>,
-) -> Bool {
-  leak = Place.main(before.main)
+pub spec fn Repair.is_update_of(self, before: Repair, layout: Layout, closable: Set<Text>) -> Bool {
   @id == before.id
     and @main == before.main
-    and @status == (if pipes.is_fed(closable, leak) { :cannot_isolate } else { :enclosed })
-    // Closing the listed valves leaves no open path from any reservoir to the leak.
-    and (@status != :enclosed or not pipes.is_fed(@valves, leak))
-    // It lists no valve that's stuck open, and lets go of no other.
-    and (every valve in @valves { closable.has(valve) })
+    and @is_sound(layout, closable)
+    // It lets go of no valve that can be closed.
     and (every valve in before.valves { not closable.has(valve) or @valves.has(valve) })
     // A first list leaves as few taps dry as can be.
-    and (not (before.valves.is_empty() and pipes.has_unique_valves())
-      or isolation.spares_most(pipes, closable, @main, @valves))
+    and (not before.valves.is_empty() or water.spares_most(layout, closable, @main, @valves))
 }
 
 // Returns the active repairs, each with the valves that enclose its leak today.
-pub fn Operations.widened(self, pipes: Pipework, closable: Set<Text>) -> List<Repair> {
+pub fn Operations.widened(self, layout: Layout) -> List<Repair> {
   claim result.size == @active.size
-  claim every at, repair in result { repair.is_update_of(@active[at], pipes, closable) }
+  claim every at, repair in result {
+    if layout.is_valid() {
+      repair.is_update_of(@active[at], layout, @closable(layout.valves))
+    }
+  }
 
+  closable = @closable(layout.valves)
   leaks = @active.map(repair => repair.main)
-  nearest = isolation.enclose_each(pipes, closable, leaks)
+  nearest = isolation.enclose_leaks(layout, closable, leaks)
   var repairs = List<Repair>()
   for at, repair in @active {
     invariant repairs.size == at
+    invariant every i, done in repairs {
+      if layout.is_valid() { done.is_update_of(@active[i], layout, closable) }
+    }
 
-    repairs.push(repair.widened(pipes, closable, nearest[repair.main]))
+    repairs.push(repair.widened(layout, closable, nearest[repair.main]))
   }
 
   repairs
@@ -75,22 +82,32 @@ pub fn Operations.widened(self, pipes: Pipework, closable: Set<Text>) -> List<Re
 
 // A repair also keeps the valves that it had, since its crew may have closed those and be in the
 // trench.
-fn Repair.widened(self, pipes: Pipework, closable: Set<Text>, nearest: Set<Text>?) -> Repair {
-  proved require isolation.is_enclosure(pipes, closable, @main, nearest)
-  claim result.is_update_of(self, pipes, closable)
+fn Repair.widened(self, layout: Layout, closable: Set<Text>, nearest: Set<Text>?) -> Repair {
+  claim if water.is_enclosure(layout, closable, @main, nearest) {
+    result.is_update_of(self, layout, closable)
+  }
 
   kept = @valves.intersection(closable)
+  prove every other: Set<Text> {
+    if (every valve in other { closable.has(valve) })
+        and water.is_fed(layout, closable, :main(@main)) {
+      water.is_fed(layout, other, :main(@main))
+    }
+  } by {
+    water.stays_fed(layout, closable, other)
+  }
+
   around = nearest
     else return Repair { id: @id, main: @main, status: :cannot_isolate, valves: kept }
 
   valves = kept.union(around)
-  proof pipework.stays_fed(pipes, valves, around)
+  proof water.stays_fed(layout, valves, around)
   prove if @valves.is_empty() {
     every place: Place {
-      if pipes.is_fed(around, place) { pipes.is_fed(valves, place) }
+      if water.is_fed(layout, around, place) { water.is_fed(layout, valves, place) }
     }
   } by {
-    pipework.stays_fed(pipes, around, valves)
+    water.stays_fed(layout, around, valves)
   }
 
   Repair { id: @id, main: @main, status: :enclosed, valves }

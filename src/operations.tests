@@ -5,8 +5,7 @@ fn repair_of(main: Text, valves: List<Text> = []) -> Repair {
 }
 
 fn widen(repair: Repair, stuck: List<(Text, Condition)>) -> Repair {
-  (ring, operations) = (sample.ring(), Operations { active: [repair], stuck: Map.of_pairs(stuck) })
-  operations.widened(Pipework.of(ring), operations.closable(ring.valves))[0]
+  Operations { active: [repair], stuck: Map.of_pairs(stuck) }.widened(sample.ring())[0]
 }
 
 test "a list drops a valve that's stuck open, and doesn't shrink when that's mended" {

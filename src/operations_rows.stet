@@ -6,7 +6,6 @@ import server/row
 import ./access { Locked, Network }
 import ./layout { Layout }
 import ./operations { Condition, Operations, Repair }
-import ./pipework { Pipework }
 
 // A change goes over every active repair, and this bounds that work.
 const max_active_repairs = 1_000
@@ -46,7 +45,7 @@ pub fn add_repair(edit tx: Tx, locked: Locked, layout: Layout, main: Text) -> In
 pub fn widen_repairs(edit tx: Tx, locked: Locked, layout: Layout) -> Set<Text> {
   operations = load(edit tx, locked.network)
   var added = Set<Text>()
-  for at, widened in operations.widened(Pipework.of(layout), operations.closable(layout.valves)) {
+  for at, widened in operations.widened(layout) {
     repair = operations.active[at]
     if widened == repair { continue }
     added.add_all(widened.valves.difference(repair.valves))

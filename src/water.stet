@@ -41,3 +41,54 @@ pub spec fn has_open_path(layout: Layout, closed: Set<Text>, from: Place, to: Pl
 pub spec fn is_fed(layout: Layout, closed: Set<Text>, place: Place) -> Bool {
   any reservoir in layout.reservoirs { has_open_path(layout, closed, :node(reservoir), place) }
 }
+
+// Whether closing `valves` leaves water in every place that any way of isolating the leak would.
+pub spec fn spares_most(
+  layout: Layout,
+  closable: Set<Text>,
+  leak: Text,
+  valves: Set<Text>,
+) -> Bool {
+  every other: Set<Text>, place: Place {
+    if (every valve in other { closable.has(valve) })
+        and not is_fed(layout, other, :main(leak))
+        and is_fed(layout, other, place) {
+      is_fed(layout, valves, place)
+    }
+  }
+}
+
+// Whether `found` is a right answer to which of the `closable` valves to close around the leak.
+pub spec fn is_enclosure(
+  layout: Layout,
+  closable: Set<Text>,
+  leak: Text,
+  found: Set<Text>?,
+) -> Bool {
+  valves = found else return is_fed(layout, closable, :main(leak))
+  (every valve in valves { closable.has(valve) })
+    and not is_fed(layout, valves, :main(leak))
+    and spares_most(layout, closable, leak, valves)
+}
+
+// Opening valves leaves no place dry that was fed.
+pub proof fn stays_fed(layout: Layout, more: Set<Text>, fewer: Set<Text>) {
+  require every valve in fewer { more.has(valve) }
+  claim every place: Place {
+    if is_fed(layout, more, place) { is_fed(layout, fewer, place) }
+  }
+
+  prove every from: Place, to: Place {
+    if flows(layout, more, from, to) { flows(layout, fewer, from, to) }
+  }
+
+  prove every path: Path, from: Place, to: Place {
+    if is_open_path(layout, more, path, from, to) { is_open_path(layout, fewer, path, from, to) }
+  }
+
+  prove every place: Place, reservoir: Text {
+    if has_open_path(layout, more, :node(reservoir), place) {
+      has_open_path(layout, fewer, :node(reservoir), place)
+    }
+  }
+}

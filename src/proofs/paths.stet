@@ -224,17 +224,3 @@ pub proof fn fed_together(pipework: Pipework, closed: Set<Text>, a: Place, b: Pl
     joins_up(pipework, closed, :node(reservoir), a, b)
   }
 }
-
-// Opening valves leaves no place dry that was fed.
-pub proof fn stays_fed(pipework: Pipework, more: Set<Text>, fewer: Set<Text>) {
-  require every valve in fewer { more.has(valve) }
-  claim every place: Place {
-    if pipework.is_fed(more, place) { pipework.is_fed(fewer, place) }
-  }
-
-  prove every place: Place, reservoir: Text {
-    if pipework.has_open_path(more, :node(reservoir), place) {
-      pipework.has_open_path(fewer, :node(reservoir), place)
-    }
-  }
-}
