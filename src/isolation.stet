@@ -15,14 +15,23 @@ pub fn zone(pipes: Pipework, closable: Set<Text>, leak: Text) -> Set<Place> {
   pipes.spread(closable, [:main(leak)])
 }
 
-// This and `is_enclosure` say of a graph what their namesakes in water.stet say of a layout.
+// These three say of a graph what their namesakes in water.stet say of a layout.
 spec fn spares_most(pipes: Pipework, closable: Set<Text>, leak: Text, valves: Set<Text>) -> Bool {
-  every other: Set<Text>, place: Place {
+  every other: Set<Text>, closed: Set<Text>, place: Place {
     if (every valve in other { closable.has(valve) })
+        and (every valve in closed { valves.has(valve) or other.has(valve) })
         and not pipes.is_fed(other, :main(leak))
         and pipes.is_fed(other, place) {
-      pipes.is_fed(valves, place)
+      pipes.is_fed(closed, place)
     }
+  }
+}
+
+spec fn is_nearest(pipes: Pipework, closable: Set<Text>, leak: Text, valve: Text) -> Bool {
+  any from: Place, to: Place {
+    pipes.joins(from, to, some(valve))
+      and pipes.has_open_path(closable, :main(leak), from)
+      and not pipes.has_open_path(closable, :main(leak), to)
   }
 }
 
@@ -31,6 +40,9 @@ spec fn is_enclosure(pipes: Pipework, closable: Set<Text>, leak: Text, found: Se
   (every valve in valves { closable.has(valve) })
     and not pipes.is_fed(valves, :main(leak))
     and (not pipes.has_unique_valves() or spares_most(pipes, closable, leak, valves))
+    and every valve: Text {
+      valves.has(valve) == is_nearest(pipes, closable, leak, valve)
+    }
 }
 
 // Returns the nearest closable valves on every side of a leak in the main `leak`, or none if a
@@ -57,12 +69,13 @@ fn enclose(pipes: Pipework, closable: Set<Text>, leak: Text) -> Set<Text>? {
   }
 
   // Any way of isolating the leak leaves its whole zone dry, so it has no use for these valves.
-  prove every other: Set<Text>, place: Place {
+  prove every other: Set<Text>, closed: Set<Text>, place: Place {
     if pipes.has_unique_valves()
         and (every valve in other { closable.has(valve) })
+        and (every valve in closed { valves.has(valve) or other.has(valve) })
         and not pipes.is_fed(other, :main(leak))
         and pipes.is_fed(other, place) {
-      pipes.is_fed(valves, place)
+      pipes.is_fed(closed, place)
     }
   } by {
     prove every inside: Place {
@@ -71,7 +84,11 @@ fn enclose(pipes: Pipework, closable: Set<Text>, leak: Text) -> Set<Text>? {
       pipework.stays_open(pipes, closable, other, :main(leak), inside)
     }
 
-    pipework.edge_spares(pipes, other, area, valves, :main(leak), place)
+    pipework.edge_spares(pipes, other, area, closed, :main(leak), place)
+  }
+
+  prove every valve: Text {
+    valves.has(valve) == is_nearest(pipes, closable, leak, valve)
   }
 
   valves
@@ -133,6 +150,19 @@ proof fn shares_enclosure(
     is_enclosure(pipes, closable, leak, found)
   claim is_enclosure(pipes, closable, other, found)
 
+  pipework.runs_backward(pipes, closable, :main(leak), :main(other))
+  prove every place: Place {
+    pipes.has_open_path(closable, :main(leak), place)
+      == pipes.has_open_path(closable, :main(other), place)
+  } by {
+    pipework.joins_up(pipes, closable, :main(leak), :main(other), place)
+    pipework.joins_up(pipes, closable, :main(other), :main(leak), place)
+  }
+
+  prove every valve: Text {
+    is_nearest(pipes, closable, leak, valve) == is_nearest(pipes, closable, other, valve)
+  }
+
   prove every closed: Set<Text> {
     if every valve in closed { closable.has(valve) } {
       pipes.is_fed(closed, :main(leak)) == pipes.is_fed(closed, :main(other))
@@ -150,7 +180,12 @@ proof fn encloses_in_layout(
   leak: Text,
   found: Set<Text>?,
 ) {
-  require pipes.flows_like(layout), pipes.has_unique_valves()
-  require is_enclosure(pipes, closable, leak, found)
+  require pipes.is_graph_of(layout), pipes.flows_like(layout), pipes.has_unique_valves()
+  require layout.is_valid(), is_enclosure(pipes, closable, leak, found)
   claim water.is_enclosure(layout, closable, leak, found)
+
+  pipework.has_same_valves(pipes, layout)
+  prove every valve: Text {
+    is_nearest(pipes, closable, leak, valve) == water.is_nearest(layout, closable, leak, valve)
+  }
 }

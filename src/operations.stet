@@ -51,6 +51,12 @@ pub spec fn Repair.is_update_of(self, before: Repair, layout: Layout, closable: 
     and @is_sound(layout, closable)
     // It lets go of no valve that can be closed.
     and (every valve in before.valves { not closable.has(valve) or @valves.has(valve) })
+    // It gains the nearest valves, if they enclose the leak, and no others.
+    and (every valve: Text {
+      before.valves.has(valve)
+        or @valves.has(valve)
+          == (@status is :enclosed and water.is_nearest(layout, closable, @main, valve))
+    })
     // A first list leaves as few taps dry as can be.
     and (not before.valves.is_empty() or water.spares_most(layout, closable, @main, @valves))
 }

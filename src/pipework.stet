@@ -77,7 +77,7 @@ spec fn is_joint(layout: Layout, from: Place, to: Place, valve: Text?) -> Bool {
 }
 
 // Whether it has the layout's reservoirs, joints and valves, and no others.
-spec fn Pipework.is_graph_of(self, layout: Layout) -> Bool {
+pub spec fn Pipework.is_graph_of(self, layout: Layout) -> Bool {
   @reservoirs == layout.reservoirs and every from: Place, to: Place, valve: Text? {
     @joins(from, to, valve) == is_joint(layout, from, to, valve)
   }

@@ -42,19 +42,30 @@ pub spec fn is_fed(layout: Layout, closed: Set<Text>, place: Place) -> Bool {
   any reservoir in layout.reservoirs { has_open_path(layout, closed, :node(reservoir), place) }
 }
 
-// Whether closing `valves` leaves water in every place that any way of isolating the leak would.
+// Whether closing `valves` leaves water in every place that any `other` way of isolating the leak
+// would. That's so even if some of the `other` valves are closed anyway, as for another repair.
 pub spec fn spares_most(
   layout: Layout,
   closable: Set<Text>,
   leak: Text,
   valves: Set<Text>,
 ) -> Bool {
-  every other: Set<Text>, place: Place {
+  every other: Set<Text>, closed: Set<Text>, place: Place {
     if (every valve in other { closable.has(valve) })
+        and (every valve in closed { valves.has(valve) or other.has(valve) })
         and not is_fed(layout, other, :main(leak))
         and is_fed(layout, other, place) {
-      is_fed(layout, valves, place)
+      is_fed(layout, closed, place)
     }
+  }
+}
+
+// Whether the leak has an open path to just one side of the valve, with all that can be closed.
+pub spec fn is_nearest(layout: Layout, closable: Set<Text>, leak: Text, id: Text) -> Bool {
+  any valve in layout.valves {
+    valve.id == id
+      and has_open_path(layout, closable, :main(leak), :main(valve.main))
+        != has_open_path(layout, closable, :main(leak), :node(valve.at))
   }
 }
 
@@ -69,6 +80,9 @@ pub spec fn is_enclosure(
   (every valve in valves { closable.has(valve) })
     and not is_fed(layout, valves, :main(leak))
     and spares_most(layout, closable, leak, valves)
+    and every valve: Text {
+      valves.has(valve) == is_nearest(layout, closable, leak, valve)
+    }
 }
 
 // Opening valves leaves no place dry that was fed.

@@ -12,6 +12,24 @@ proof fn keeps_valves_apart(pipework: Pipework, layout: Layout) {
   }
 }
 
+pub proof fn has_same_valves(pipework: Pipework, layout: Layout) {
+  require layout.is_valid(), pipework.is_graph_of(layout)
+  claim every valve in layout.valves {
+    pipework.joins(:main(valve.main), :node(valve.at), some(valve.id))
+      and pipework.joins(:node(valve.at), :main(valve.main), some(valve.id))
+  }
+
+  claim every from: Place, to: Place, id: Text {
+    if pipework.joins(from, to, some(id)) {
+      any valve in layout.valves {
+        valve.id == id
+          and ((from == :main(valve.main) and to == :node(valve.at))
+            or (from == :node(valve.at) and to == :main(valve.main)))
+      }
+    }
+  }
+}
+
 proof fn has_same_end(
   pipework: Pipework,
   layout: Layout,

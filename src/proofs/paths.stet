@@ -160,23 +160,23 @@ pub proof fn edge_spares(
   pipework: Pipework,
   other: Set<Text>,
   area: Set<Place>,
-  edge: Set<Text>,
+  closed: Set<Text>,
   center: Place,
   place: Place,
 ) {
   require pipework.has_unique_valves()
-  require every valve in edge { pipework.is_on_edge(area, valve) }
+  require every valve in closed { pipework.is_on_edge(area, valve) or other.has(valve) }
   require every inside: Place {
     if area.has(inside) { pipework.has_open_path(other, inside, center) }
   }
 
   require not pipework.is_fed(other, center), pipework.is_fed(other, place)
-  claim pipework.is_fed(edge, place)
+  claim pipework.is_fed(closed, place)
 
   prove every reservoir in pipework.reservoirs {
     every path: Path {
       if pipework.is_open_path(other, path, :node(reservoir), place) {
-        pipework.is_open_path(edge, path, :node(reservoir), place)
+        pipework.is_open_path(closed, path, :node(reservoir), place)
       }
     }
   } by {
@@ -191,9 +191,9 @@ pub proof fn edge_spares(
     }
 
     prove every at in 1..path.places.size {
-      pipework.flows(edge, path.places[at - 1], path.places[at])
+      pipework.flows(closed, path.places[at - 1], path.places[at])
     } by {
-      flows_outside(pipework, other, area, edge, path.places[at - 1], path.places[at])
+      flows_outside(pipework, other, area, closed, path.places[at - 1], path.places[at])
     }
   }
 }
@@ -202,14 +202,14 @@ proof fn flows_outside(
   pipework: Pipework,
   other: Set<Text>,
   area: Set<Place>,
-  edge: Set<Text>,
+  closed: Set<Text>,
   from: Place,
   to: Place,
 ) {
   require pipework.has_unique_valves()
-  require every valve in edge { pipework.is_on_edge(area, valve) }
+  require every valve in closed { pipework.is_on_edge(area, valve) or other.has(valve) }
   require pipework.flows(other, from, to), not area.has(from), not area.has(to)
-  claim pipework.flows(edge, from, to)
+  claim pipework.flows(closed, from, to)
 }
 
 pub proof fn fed_together(pipework: Pipework, closed: Set<Text>, a: Place, b: Place) {
