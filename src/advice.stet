@@ -1,10 +1,11 @@
 // What a crew is told about its repair. It's worked out afresh for each reply.
 import json { Json }
 import ./isolation
-import ./layout { Layout }
+import ./layout { CustomerKind, Layout }
 import ./operations { Operations, Repair }
 import ./pipework { Pipework }
 import ./supply { Affected }
+import ./water { Place }
 
 pub data Enclosed { closing_list: List<Text>, affected: Affected }
 
@@ -24,26 +25,135 @@ pub data Finished {
 pub type Advice = enclosed(Enclosed) | cannot_isolate(CannotIsolate) | finished(Finished)
 pub Advice is Json { tag = :member("status") }
 
+// Whether the list has those valves, each once, and no others.
+pub spec fn lists(told: [Text], valves: Set<Text>) -> Bool {
+  told.size == valves.size and every valve: Text { told.has(valve) == valves.has(valve) }
+}
+
+pub fn in_order(valves: Set<Text>) -> List<Text> {
+  claim lists(result, valves)
+
+  valves.keys().sorted()
+}
+
+// Whether it names those whom the `own` valves would leave dry by themselves, and those who would
+// have water if only the `others` were closed.
+pub spec fn names_affected(
+  told: Affected,
+  layout: Layout,
+  own: Set<Text>,
+  others: Set<Text>,
+) -> Bool {
+  opaque
+  every kind: CustomerKind, id: Text {
+    told.names(kind, id) == any customer in layout.customers {
+      customer.kind == kind
+        and customer.id == id
+        and (water.is_dry(layout, own, customer)
+          or (water.is_dry(layout, others.union(own), customer)
+            and not water.is_dry(layout, others, customer)))
+    }
+  }
+}
+
+// Whether it names just the reservoirs, and the valves that are stuck open, that the leak reaches.
+pub spec fn CannotIsolate.explains(self, layout: Layout, closable: Set<Text>, leak: Text) -> Bool {
+  (every id: Text {
+    @fed_by.has(id) == any reservoir in layout.reservoirs {
+      reservoir == id and water.has_open_path(layout, closable, :main(leak), :node(id))
+    }
+  })
+    and every id: Text {
+      @stuck_valves.has(id) == any valve in layout.valves {
+        valve.id == id
+          and not closable.has(id)
+          and water.has_open_path(layout, closable, :main(leak), :main(valve.main))
+      }
+    }
+}
+
 pub fn for_active(repair: Repair, layout: Layout, operations: Operations) -> Advice {
+  claim match result {
+    :enclosed(told) => repair.status is :enclosed and lists(told.closing_list, repair.valves)
+    :cannot_isolate(told) => repair.status != :enclosed and lists(told.keep_closed, repair.valves)
+    :finished(_) => false
+  }
+
+  // A crew that has closed what it's told to is safe, whatever happens to the other valves.
+  claim every closed: Set<Text> {
+    if repair.is_sound(layout, operations.closable(layout.valves))
+        and result is :enclosed(told)
+        and (every valve in told.closing_list { closed.has(valve) }) {
+      not water.is_fed(layout, closed, :main(repair.main))
+    }
+  } by {
+    water.stays_fed(layout, closed, repair.valves)
+  }
+
+  claim if layout.is_valid() and result is :enclosed(told) {
+    names_affected(
+      told.affected,
+      layout,
+      repair.valves,
+      operations.without(repair.id).closed_valves(),
+    )
+  }
+
+  claim if layout.is_valid() and result is :cannot_isolate(told) {
+    names_affected(
+      told.affected,
+      layout,
+      repair.valves,
+      operations.without(repair.id).closed_valves(),
+    ) and told.explains(layout, operations.closable(layout.valves), repair.main)
+  }
+
   pipes = Pipework.of(layout)
-  valves = repair.valves.keys().sorted()
+  valves = in_order(repair.valves)
   others = operations.without(repair.id).closed_valves()
   affected = supply.affected_by(pipes, layout.customers, repair.valves, others)
+  prove if layout.is_valid() { names_affected(affected, layout, repair.valves, others) } by {
+    supply.dries_alike(pipes, layout)
+  }
+
   if repair.status is :enclosed {
     return :enclosed(Enclosed { closing_list: valves, affected })
   }
 
-  zone = isolation.zone(pipes, operations.closable(layout.valves), repair.main)
+  closable = operations.closable(layout.valves)
+  zone = isolation.zone(pipes, closable, repair.main)
+  prove every place: Place {
+    if layout.is_valid() {
+      zone.has(place) == water.has_open_path(layout, closable, :main(repair.main), place)
+    }
+  }
+
   :cannot_isolate(CannotIsolate {
-    fed_by: pipes.reservoirs.filter(reservoir => zone.has(:node(reservoir))),
-    stuck_valves: layout.valves
-      .filter(
-        valve => zone.has(:main(valve.main)) and operations.condition(valve.id) is :stuck_open
-      )
-      .map(valve => valve.id),
+    fed_by: reservoirs_in(zone, layout),
+    stuck_valves: stuck_valves_in(zone, layout, closable),
     keep_closed: valves,
     affected,
   })
+}
+
+fn reservoirs_in(zone: Set<Place>, layout: Layout) -> List<Text> {
+  claim every id: Text {
+    result.has(id) == any reservoir in layout.reservoirs { reservoir == id and zone.has(:node(id)) }
+  }
+
+  layout.reservoirs.filter(reservoir => zone.has(:node(reservoir)))
+}
+
+fn stuck_valves_in(zone: Set<Place>, layout: Layout, closable: Set<Text>) -> List<Text> {
+  claim every id: Text {
+    result.has(id) == any valve in layout.valves {
+      valve.id == id and not closable.has(id) and zone.has(:main(valve.main))
+    }
+  }
+
+  layout.valves
+    .filter(valve => zone.has(:main(valve.main)) and not closable.has(valve.id))
+    .map(valve => valve.id)
 }
 
 pub fn for_finished(repair: Repair, operations: Operations) -> Advice {
@@ -51,9 +161,19 @@ pub fn for_finished(repair: Repair, operations: Operations) -> Advice {
     every valve in other.valves { not told.reopen.has(valve) }
   }
 
+  // Each of its valves is on just one list, apart from any that's stuck open and so can't be
+  // turned.
+  claim result is :finished(told) and every valve: Text {
+    told.keep_closed.has(valve) == (repair.valves.has(valve) and operations.is_closed(valve))
+      and told.reopen.has(valve)
+        == (repair.valves.has(valve)
+          and not operations.is_closed(valve)
+          and operations.stuck.get(valve) != some(:stuck_open))
+  }
+
   :finished(Finished {
-    reopen: operations.may_reopen(repair.valves).keys().sorted(),
-    keep_closed: repair.valves.intersection(operations.closed_valves()).keys().sorted(),
+    reopen: in_order(operations.may_reopen(repair.valves)),
+    keep_closed: in_order(repair.valves.intersection(operations.closed_valves())),
   })
 }
 

@@ -105,6 +105,7 @@ spec fn Customer.has_distinct_mains(self) -> Bool {
 
 // Whether every name is unique and every reference makes sense.
 pub spec fn Layout.is_valid(self) -> Bool {
+  opaque
   are_distinct_nodes(@reservoirs, @junctions)
     and (every i in 0..@mains.size {
       every j in 0..i { @mains[i].id != @mains[j].id }

@@ -120,15 +120,21 @@ fn Repair.widened(self, layout: Layout, closable: Set<Text>, nearest: Set<Text>?
 }
 
 pub fn Operations.without(self, id: Int) -> Operations {
+  claim every valve: Text {
+    result.is_closed(valve)
+      == (@stuck.get(valve) == some(:stuck_closed)
+        or any repair in @active { repair.id != id and repair.valves.has(valve) })
+  }
+
   Operations { active: @active.filter(repair => repair.id != id), stuck: @stuck }
 }
 
+pub spec fn Operations.is_closed(self, valve: Text) -> Bool {
+  @stuck.get(valve) == some(:stuck_closed) or @active.any(repair => repair.valves.has(valve))
+}
+
 pub fn Operations.closed_valves(self) -> Set<Text> {
-  claim every valve: Text {
-    result.has(valve)
-      == (@stuck.get(valve) == some(:stuck_closed)
-        or @active.any(repair => repair.valves.has(valve)))
-  }
+  claim every valve: Text { result.has(valve) == @is_closed(valve) }
 
   var closed = Set<Text>()
   for valve, condition in @stuck {

@@ -1,7 +1,7 @@
 // Who loses water. This is always worked out for all of the closed valves at once, since two
 // shutdowns on a loop can cut off someone whom neither would alone.
 import json { Json }
-import ./layout { Customer, CustomerKind }
+import ./layout { Customer, CustomerKind, Layout }
 import ./pipework { Pipework }
 import ./water { Place }
 
@@ -18,6 +18,13 @@ pub Affected is Json
 // Whether no reservoir has an open path to any of the customer's mains.
 pub spec fn is_dry(pipes: Pipework, closed: Set<Text>, customer: Customer) -> Bool {
   every main in customer.mains { not pipes.is_fed(closed, :main(main)) }
+}
+
+pub proof fn dries_alike(pipes: Pipework, layout: Layout) {
+  require pipes.flows_like(layout)
+  claim every closed: Set<Text>, customer: Customer {
+    is_dry(pipes, closed, customer) == water.is_dry(layout, closed, customer)
+  }
 }
 
 pub spec fn Affected.names(self, kind: CustomerKind, id: Text) -> Bool {

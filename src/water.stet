@@ -1,6 +1,6 @@
 // Where water goes in a network as its engineer entered it. The rules in NOTES.md are claimed in
 // these terms, which use none of the code that they judge.
-import ./layout { Layout }
+import ./layout { Customer, Layout }
 
 pub type Place = node(Text) | main(Text)
 
@@ -40,6 +40,11 @@ pub spec fn has_open_path(layout: Layout, closed: Set<Text>, from: Place, to: Pl
 // Whether any reservoir has an open path to the place.
 pub spec fn is_fed(layout: Layout, closed: Set<Text>, place: Place) -> Bool {
   any reservoir in layout.reservoirs { has_open_path(layout, closed, :node(reservoir), place) }
+}
+
+// Whether no reservoir has an open path to any of the customer's mains.
+pub spec fn is_dry(layout: Layout, closed: Set<Text>, customer: Customer) -> Bool {
+  every main in customer.mains { not is_fed(layout, closed, :main(main)) }
 }
 
 // Whether closing `valves` leaves water in every place that any `other` way of isolating the leak
