@@ -180,5 +180,20 @@ pub fn for_finished(repair: Repair, operations: Operations) -> Advice {
 // The valves that a change added to repairs' lists, apart from any that are no longer needed, as
 // may be so by the time of a retry.
 pub fn also_close(added: Set<Text>, operations: Operations) -> List<Text> {
-  added.intersection(operations.closed_valves()).keys().sorted()
+  claim every valve: Text {
+    result.has(valve) == (added.has(valve) and operations.is_closed(valve))
+  }
+
+  in_order(added.intersection(operations.closed_valves()))
+}
+
+// Crews that had closed their lists, and then close what a change asks for, have missed no valve.
+pub proof fn also_close_is_enough(before: Operations, after: Operations) {
+  require before.active.size == after.active.size
+  claim every at, repair in after.active {
+    every valve in repair.valves {
+      before.active[at].valves.has(valve)
+        or also_close(before.valves_gained(after.active), after).has(valve)
+    }
+  }
 }

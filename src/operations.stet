@@ -119,6 +119,29 @@ fn Repair.widened(self, layout: Layout, closable: Set<Text>, nearest: Set<Text>?
   Repair { id: @id, main: @main, status: :enclosed, valves }
 }
 
+// Returns the valves that any active repair would gain, if it became its counterpart in `widened`.
+pub fn Operations.valves_gained(self, widened: [Repair]) -> Set<Text> {
+  require widened.size == @active.size
+  claim every valve: Text {
+    result.has(valve) == any at in 0..widened.size {
+      widened[at].valves.has(valve) and not @active[at].valves.has(valve)
+    }
+  }
+
+  var gained = Set<Text>()
+  for at, repair in widened {
+    invariant every valve: Text {
+      gained.has(valve) == any done in 0..at {
+        widened[done].valves.has(valve) and not @active[done].valves.has(valve)
+      }
+    }
+
+    gained.add_all(repair.valves.difference(@active[at].valves))
+  }
+
+  gained
+}
+
 pub fn Operations.without(self, id: Int) -> Operations {
   claim every valve: Text {
     result.is_closed(valve)

@@ -44,18 +44,16 @@ pub fn add_repair(edit tx: Tx, locked: Locked, layout: Layout, main: Text) -> In
 // valves that were added to any of them.
 pub fn widen_repairs(edit tx: Tx, locked: Locked, layout: Layout) -> Set<Text> {
   operations = load(edit tx, locked.network)
-  var added = Set<Text>()
-  for at, widened in operations.widened(layout) {
-    repair = operations.active[at]
-    if widened == repair { continue }
-    added.add_all(widened.valves.difference(repair.valves))
+  widened = operations.widened(layout)
+  for at, repair in widened {
+    if repair == operations.active[at] { continue }
     tx.must_change("""
-      update {locked.repairs()} set status = {widened.status}, valves = {widened.valves}::text[]
+      update {locked.repairs()} set status = {repair.status}, valves = {repair.valves}::text[]
       where id = {repair.id}
       """)
   }
 
-  added
+  operations.valves_gained(widened)
 }
 
 // Does nothing if it's finished already. The row keeps its valves, for the list to reopen.

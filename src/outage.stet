@@ -4,12 +4,14 @@ import server/db { Tx }
 import server/http { SignedIn }
 import server/verbs { Verbs }
 import ./access
-import ./layout { Layout, Name }
+import ./advice
+import ./layout { CustomerKind, Layout, Name }
 import ./layout_rows
-import ./operations { Operations, Status }
+import ./operations { Operations, Repair, Status }
 import ./operations_rows
 import ./pipework { Pipework }
 import ./supply { Affected }
+import ./water
 
 pub fn add_routes(edit router: http.Router<Text>) {
   router.query("GET /networks/:name/outage", show_outage)
@@ -17,19 +19,54 @@ pub fn add_routes(edit router: http.Router<Text>) {
 
 data Shutdown { id: Int, main: Text, status: Status, closing_list: List<Text>? }
 
+// A leak that can't be isolated has no closing list, so nobody takes its valves for one.
+spec fn Shutdown.describes(self, repair: Repair) -> Bool {
+  @id == repair.id and @main == repair.main and @status == repair.status and match @closing_list {
+    some(told) => repair.status is :enclosed and advice.lists(told, repair.valves)
+    none => repair.status != :enclosed
+  }
+}
+
+fn Shutdown.of(repair: Repair) -> Shutdown {
+  claim result.describes(repair)
+
+  Shutdown {
+    id: repair.id,
+    main: repair.main,
+    status: repair.status,
+    closing_list: if repair.status is :enclosed { advice.in_order(repair.valves) } else { none },
+  }
+}
+
 pub data Outage is Json { repairs: List<Shutdown>, closed_valves: List<Text>, affected: Affected }
 
 pub fn Outage.of(layout: Layout, operations: Operations) -> Outage {
-  closed = operations.closed_valves()
+  claim result.repairs.size == operations.active.size
+  claim every at, shutdown in result.repairs { shutdown.describes(operations.active[at]) }
+  claim advice.lists(result.closed_valves, operations.closed_valves())
+  claim if layout.is_valid() {
+    every kind: CustomerKind, id: Text {
+      result.affected.names(kind, id) == any customer in layout.customers {
+        customer.kind == kind
+          and customer.id == id
+          and water.is_dry(layout, operations.closed_valves(), customer)
+      }
+    }
+  }
+
+  (pipes, closed) = (Pipework.of(layout), operations.closed_valves())
+  prove if layout.is_valid() {
+    every customer in layout.customers {
+      supply.is_dry(pipes, closed, customer) == water.is_dry(layout, closed, customer)
+    }
+  } by {
+    supply.dries_alike(pipes, layout)
+  }
+
   Outage {
-    repairs: operations.active.map(repair => Shutdown {
-      id: repair.id,
-      main: repair.main,
-      status: repair.status,
-      closing_list: if repair.status is :enclosed { repair.valves.keys().sorted() } else { none },
-    }),
-    closed_valves: closed.keys().sorted(),
-    affected: supply.dry_customers(Pipework.of(layout), layout.customers, closed),
+    repairs: operations.active.map(repair => Shutdown.of(repair)),
+    closed_valves: advice.in_order(closed),
+    affected: supply.dry_customers(pipes, layout.customers, closed),
   }
 }
 

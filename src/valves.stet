@@ -20,6 +20,8 @@ pub fn add_routes(edit router: http.Router<Text>) {
 data Details is Json { id: Text, main: Text, at: Text, condition: Condition, keep_closed: Bool }
 
 fn details(edit tx: Tx, network: Network, operations: Operations, id: Text) -> Details {
+  claim if succeeds { result.keep_closed == operations.is_closed(id) }
+
   valve = error.found(tx.find<Valve>(network.valves(), id))
   Details {
     id,
