@@ -13,7 +13,7 @@ Part<T: Row> is Row
 
 // A valve that keeps its id keeps its condition.
 pub fn replace(edit tx: Tx, locked: Locked, layout: Layout, operations: Operations) {
-  proved require layout.is_valid()
+  proved require layout.is_valid(), operations.fits(layout)
 
   tx.execute("delete from {locked.customers()}")
   tx.execute("delete from {locked.valves()}")

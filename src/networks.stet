@@ -14,6 +14,7 @@ import ./operations { Operations }
 import ./operations_rows
 import ./pipework { Pipework }
 import ./supply
+import ./water
 
 pub fn add_routes(edit router: http.Router<Text>) {
   router.read("GET /networks", list_networks)
@@ -64,8 +65,12 @@ fn show_entered(engineer: Engineer, edit tx: Tx, entered: Entered) -> http.Respo
 
 // A layout can't leave out a main that's being repaired, or a valve that's closed for a repair.
 fn check_repairs(layout: Layout, operations: Operations) {
+  claim succeeds == operations.fits(layout)
+
   mains = Set.of<Text>(layout.mains.map(main => main.id))
   valves = Set.of<Text>(layout.valves.map(valve => valve.id))
+  prove every id: Text { mains.has(id) == layout.has_main(id) }
+  prove every id: Text { valves.has(id) == layout.has_valve(id) }
   for repair in operations.active {
     if not mains.has(repair.main) or not valves.has_all(repair.valves) {
       fail error.conflict("it leaves out the main or a valve of repair {repair.id}", code: "in_use")
@@ -76,7 +81,20 @@ fn check_repairs(layout: Layout, operations: Operations) {
 // A customer who is dry with every valve open is a slip in the layout, and would be in every
 // outage.
 fn check_supply(layout: Layout) {
-  dry = supply.dry_customers(Pipework.of(layout), layout.customers, Set())
+  claim if layout.is_valid() {
+    succeeds == every customer in layout.customers { not water.is_dry(layout, Set(), customer) }
+  }
+
+  pipes = Pipework.of(layout)
+  prove if layout.is_valid() {
+    every customer in layout.customers {
+      supply.is_dry(pipes, Set(), customer) == water.is_dry(layout, Set(), customer)
+    }
+  } by {
+    supply.dries_alike(pipes, layout)
+  }
+
+  dry = supply.dry_customers(pipes, layout.customers, Set())
   for i, customer in layout.customers {
     if dry.households.has(customer.id) or dry.tanker_sites.has(customer.id) {
       fail invalid("customers[{i}]", "no reservoir can reach that customer")

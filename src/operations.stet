@@ -34,6 +34,13 @@ pub fn Operations.closable(self, valves: [Valve]) -> Set<Text> {
   Set.of(valves.filter(valve => @condition(valve.id) != :stuck_open).map(valve => valve.id))
 }
 
+// Whether the layout has every active repair's main and valves.
+pub spec fn Operations.fits(self, layout: Layout) -> Bool {
+  every repair in @active {
+    layout.has_main(repair.main) and every valve in repair.valves { layout.has_valve(valve) }
+  }
+}
+
 // Whether a crew can rely on the repair's status and its valves.
 pub spec fn Repair.is_sound(self, layout: Layout, closable: Set<Text>) -> Bool {
   leak = Place.main(@main)
