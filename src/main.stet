@@ -11,10 +11,34 @@ import server/http
 import ./access { Role }
 import ./accounts
 import ./database
+import ./layout_rows
 import ./networks
+import ./operations_rows
 import ./outage
 import ./repairs
 import ./valves
+
+// A new layout is checked against the repairs that were loaded under its network's lock.
+claim before layout_rows.replace(_, locked, _, operations) inside db.change {
+  any operations_rows.load(_, network) returned loaded {
+    network.id == locked.network.id and identical(loaded, operations)
+  }
+}
+
+// Repairs are widened for the layout that their own transaction has loaded or saved.
+claim before operations_rows.widen_repairs(_, locked, layout) inside db.change {
+  (any layout_rows.load_without_customers(_, network) returned loaded {
+    network.id == locked.network.id and identical(loaded, layout)
+  })
+    or any layout_rows.replace(_, target, saved, _) returned _ {
+      target.network.id == locked.network.id and identical(saved, layout)
+    }
+}
+
+// Only these change where water can go, and each claims that it then widens the repairs.
+claim never uses access.Locked.nodes except [networks.enter_network]
+claim never uses access.Locked.mains except [networks.enter_network]
+claim never uses access.Locked.valves except [networks.enter_network, valves.report_condition]
 
 fn add_routes(edit router: http.Router<Text>) {
   accounts.add_routes(edit router)

@@ -39,6 +39,14 @@ fn enter_network(
   name: Name,
   layout: Layout,
 ) -> Noted<NoNote, Entered> {
+  claim if succeeds {
+    after layout_rows.replace(_, _, _, _) returned _ { operations_rows.widen_repairs returned _ }
+  }
+
+  claim if succeeds {
+    last operations_rows.widen_repairs returned gained and identical(result.reply.added, gained)
+  }
+
   layout.validate()
   check_supply(layout)
 

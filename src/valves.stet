@@ -47,6 +47,14 @@ fn report_condition(
   id: Name,
   report: Report,
 ) -> Noted<NoNote, Reported> {
+  claim if succeeds {
+    after access.Locked.valves(_) returned _ { operations_rows.widen_repairs returned _ }
+  }
+
+  claim if succeeds {
+    last operations_rows.widen_repairs returned gained and identical(result.reply.added, gained)
+  }
+
   locked = access.lock_network(edit tx, crew, name)
   tx.must_change("update {locked.valves()} set condition = {report.condition} where id = {id}")
   layout = layout_rows.load_without_customers(edit tx, locked.network)
