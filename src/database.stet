@@ -97,5 +97,43 @@ pub Migrations is db.Schema {
             and valve.id <> all(new.valves) and valve.condition <> 'stuck_open')
         """,
     ),
+    // That rule let a repair drop a valve that had left the network. This one doesn't, so it also
+    // refuses a replacement that leaves one out. A rule on deleting valves would be more direct,
+    // but it slows the replacement of a city by several seconds.
+    db_rules.on_update(
+      "repair_only_drops_stuck_valves",
+      "repair",
+      """
+        not exists (
+          select unnest(old.valves)
+          except select unnest(new.valves)
+          except select valve.id from valve
+            where valve.network_id = old.network_id and valve.condition = 'stuck_open')
+        """,
+    ),
+    db_rules.drop("repair_keeps_its_valves"),
+    db_rules.on_update(
+      "stuck_valve_is_on_no_list",
+      "valve",
+      """
+        new.condition <> 'stuck_open' or not exists (
+          select 1 from repair
+          where repair.network_id = new.network_id and repair.status <> 'finished'
+            and new.id = any(repair.valves))
+        """,
+    ),
+    // An active repair's main stays in its network. The key is deferred, since a replacement
+    // deletes every main first.
+    db.step(
+      "active_repair_has_its_main",
+      """
+        alter table repair
+          add active_main text collate "C"
+            generated always as (case when status <> 'finished' then main end) stored,
+          add constraint active_repair_has_its_main foreign key (network_id, active_main)
+            references main deferrable initially deferred;
+        create index repair_by_active_main on repair (network_id, active_main)
+        """,
+    ),
   ]
 }

@@ -309,6 +309,44 @@ test "a repair's main and valves can't be removed until it's finished" {
   })
 }
 
+// This writes behind the server's back.
+fn remove_main(id: Text) {
+  db.transaction(tx => {
+    tx.execute("delete from valve where main = {id}")
+    tx.execute("delete from main where id = {id}")
+  })
+}
+
+test "the database keeps an active repair's main in its network" {
+  with_server(() => {
+    crew = set_up_town()
+    id = report_leak(crew, "cd").int_at("id")
+    with db.Pool = db.new_pool(), db.Db = test_db.of_scene() {
+      expect remove_main("cd") fails _
+      _ = finish(crew, id)
+      expect remove_main("cd") succeeds
+    }
+  })
+}
+
+test "the database has a repair drop a valve that's stuck open, but not one that's been removed" {
+  with_server(() => {
+    _ = report_leak(set_up_town(), "ab")
+    with db.Pool = db.new_pool(), db.Db = test_db.of_scene() {
+      expect db.transaction(tx => {
+        tx.execute("delete from valve where id = 'ab-b'")
+        tx.execute("update repair set valves = array['ab-a', 'bc-c']")
+      }) fails _
+
+      expect db.execute("update valve set condition = 'stuck_open' where id = 'ab-b'") fails _
+      expect db.transaction(tx => {
+        tx.execute("update valve set condition = 'stuck_open' where id = 'ab-b'")
+        tx.execute("update repair set valves = array['ab-a', 'bc-c']")
+      }) succeeds
+    }
+  })
+}
+
 // ## Everything together
 
 test "crews who do as they're told keep every leak isolated, and the outage is as reported" {
