@@ -4,8 +4,9 @@ import json { Json }
 import random
 import server/scenarios { Reply, TestClient, kill, start }
 import ./clients { add_user, admin, finish, report_leak, report_valve }
-import ./model { Pipe, Town }
+import ./model { Town }
 import ./operations { Condition }
+import ./random_towns
 
 data Job { id: Int, main: Int, valves: Set<Text> }
 
@@ -19,41 +20,18 @@ type Day {
   stuck_closed: Set<Text> = Set(),
 }
 
-fn new_pipe(edit rng: random.Rng, from: Int, to: Int) -> Pipe {
-  Pipe { from, to, has_from_valve: rng.below(4) > 0, has_to_valve: rng.below(4) > 0 }
-}
-
-fn add_loop(edit rng: random.Rng, edit town: Town) {
-  from = rng.below(town.node_count)
-  to = (from + 1 + rng.below(town.node_count - 1)) % town.node_count
-  town.pipes.push(new_pipe(edit rng, from, to))
-}
-
-fn new_town(edit rng: random.Rng) -> Town {
-  var town = Town { node_count: 3 + rng.below(6), reservoirs: [0], pipes: [] }
-  if rng.below(2) == 0 { town.reservoirs.push(town.node_count - 1) }
-  for node in 1..town.node_count {
-    earlier = rng.below(node)
-    town.pipes.push(new_pipe(edit rng, earlier, node))
-  }
-
-  for _ in 0..rng.below(5) { add_loop(edit rng, edit town) }
-
-  town
-}
-
 pub fn play(seed: u64, steps: Int) {
   var rng = random.new(seed)
-  town = new_town(edit rng)
+  town = random_towns.new_town(edit rng)
   expect admin().put("/networks/town", town.body()).status() == 201
 
   var day = Day { rng, crew: add_user("crew", :crew), town }
   for _ in 0..steps {
-    match day.rng.below(12) {
+    match day.rng.below(16) {
       0..=3 => day.find_leak()
       4..=6 => day.finish_job()
       7..=9 => day.try_valve()
-      10 => day.lay_main()
+      10..=14 => day.replace_town()
       else => {
         kill()
         start([])
@@ -121,9 +99,25 @@ fn Day.try_valve(edit self) {
   @closed.add_all(names(reply, "also_close"))
 }
 
-fn Day.lay_main(edit self) {
-  add_loop(edit @rng, edit @town)
-  @closed.add_all(names(admin().put("/networks/town", @town.body()), "also_close"))
+// A valve that's moved stays as it was, whether closed or stuck.
+fn Day.replace_town(edit self) {
+  var town = copy @town
+  for _ in 0..=@rng.below(2) { random_towns.alter(edit @rng, edit town) }
+
+  reply = admin().put("/networks/town", town.body())
+  valves = Set.of(town.valves())
+  if not town.dry_customers(Set()).is_empty() {
+    expect reply.status() == 400 and reply.text_at("code") == "invalid_network"
+  } else if @jobs.any(job => job.main >= town.pipes.size or not valves.has_all(job.valves)) {
+    expect reply.status() == 409 and reply.text_at("code") == "in_use"
+  } else {
+    expect reply.status() == 200
+    @town = town
+    @stuck_open.retain_all(valves)
+    @stuck_closed.retain_all(valves)
+    @closed.retain_all(valves)
+    @closed.add_all(names(reply, "also_close"))
+  }
 }
 
 fn Day.check_jobs(edit self) {

@@ -351,7 +351,7 @@ test "the database has a repair drop a valve that's stuck open, but not one that
 
 test "crews who do as they're told keep every leak isolated, and the outage is as reported" {
   set_time_limit(5m)
-  with_server(() => field_day.play(u64(each(0..40)), steps: 25))
+  with_server(() => field_day.play(u64(each(0..40)), steps: 35))
 }
 
 // ## Roles

@@ -2,7 +2,7 @@
 // Nodes and mains go by their numbers.
 import json { Json }
 
-pub data Pipe { from: Int, to: Int, has_from_valve: Bool, has_to_valve: Bool }
+pub data Pipe { from: Int, to: Int, from_valve: Text?, to_valve: Text? }
 
 // Each main has one household. The clinic draws from the first main and the second.
 pub data Town { node_count: Int, reservoirs: List<Int>, pipes: List<Pipe> }
@@ -12,9 +12,8 @@ data End { main: Int, node: Int, valve: Text? }
 fn Town.ends(self) -> List<End> {
   var ends = List<End>()
   for main, pipe in @pipes {
-    for (node, has_valve) in [(pipe.from, pipe.has_from_valve), (pipe.to, pipe.has_to_valve)] {
-      ends.push(End { main, node, valve: if has_valve { "v{main}-{node}" } else { none } })
-    }
+    ends.push(End { main, node: pipe.from, valve: pipe.from_valve })
+    ends.push(End { main, node: pipe.to, valve: pipe.to_valve })
   }
 
   ends
