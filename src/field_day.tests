@@ -15,7 +15,8 @@ type Day {
   crew: TestClient,
   town: Town,
   jobs: List<Job> = [],
-  closed: Set<Text> = Set(),  // as the valves really are
+  also_close: Set<Text> = Set(),  // what the latest step asked for
+  closed: Set<Text> = Set(),      // as the valves really are
   stuck_open: Set<Text> = Set(),
   stuck_closed: Set<Text> = Set(),
 }
@@ -74,7 +75,12 @@ fn Day.find_leak(edit self) {
 fn Day.finish_job(edit self) {
   if @jobs.is_empty() { return }
   at = @rng.below(@jobs.size)
-  reopen = names(finish(@crew, @jobs.remove(at).id), "reopen")
+  done = @jobs.remove(at)
+  reply = finish(@crew, done.id)
+  expect names(reply, "keep_closed") == done.valves.intersection(@needed())
+
+  reopen = names(reply, "reopen")
+  expect reopen == done.valves.difference(@needed())
   expect @jobs.all(job => not job.valves.has_any(reopen)) and not reopen.has_any(@stuck_closed)
   @closed.remove_all(reopen)
 }
@@ -96,7 +102,14 @@ fn Day.try_valve(edit self) {
     @closed.add(valve)
   }
 
-  @closed.add_all(names(reply, "also_close"))
+  @close_more(reply)
+  expect reply.json_at("outage") == @crew.get("/networks/town/outage").body
+  expect reply.json_at("valve") == @crew.get("/networks/town/valves/{valve}").body
+}
+
+fn Day.close_more(edit self, reply: Reply) {
+  @also_close = names(reply, "also_close")
+  @closed.add_all(@also_close)
 }
 
 // A valve that's moved stays as it was, whether closed or stuck.
@@ -116,13 +129,14 @@ fn Day.replace_town(edit self) {
     @stuck_open.retain_all(valves)
     @stuck_closed.retain_all(valves)
     @closed.retain_all(valves)
-    @closed.add_all(names(reply, "also_close"))
+    @close_more(reply)
   }
 }
 
 fn Day.check_jobs(edit self) {
   closable = @closable()
   replies = @jobs.map(job => @crew.get("/networks/town/repairs/{job.id}"))
+  var gained = Set<Text>()
   for at, edit job in @jobs {
     can_isolate = not @town.wet_mains(closable).has(job.main)
     expect replies[at].text_at("status") == if can_isolate { "enclosed" } else { "cannot_isolate" }
@@ -132,8 +146,17 @@ fn Day.check_jobs(edit self) {
     expect valves == job.valves.intersection(closable).union(nearest)
     expect @town.wet_mains(valves).has(job.main) != can_isolate
     expect @town.wet_mains(@closed).has(job.main) != can_isolate
+    if not can_isolate {
+      expect names(replies[at], "fed_by") == @town.reservoirs_reached(job.main, closable)
+      expect names(replies[at], "stuck_valves") == @town.valves_passed(job.main, closable)
+    }
+
+    gained.add_all(valves.difference(job.valves))
     job.valves = valves
   }
+
+  expect @also_close == gained
+  @also_close.clear()
 
   for at, job in @jobs {
     but_for_it =
@@ -155,6 +178,15 @@ fn Day.needed(self, except: Int? = none) -> Set<Text> {
 fn Day.check_outage(self) {
   outage = @crew.get("/networks/town/outage")
   expect outage.int_at("repairs.size") == @jobs.size
+  for at, job in @jobs {
+    expect outage.int_at("repairs.{at}.id") == job.id
+    if @town.wet_mains(job.valves).has(job.main) {
+      expect not outage.json_at("repairs.{at}").contains("closing_list")
+    } else {
+      expect names(outage, "repairs.{at}.closing_list") == job.valves
+    }
+  }
+
   expect names(outage, "closed_valves") == @closed and @closed == @needed()
   expect named_customers(outage) == @town.dry_customers(@closed)
 }

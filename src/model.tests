@@ -41,11 +41,27 @@ pub fn Town.wet_mains(self, closed: Set<Text>) -> Set<Int> {
   @pour(Water { nodes: Set.of(@reservoirs), mains: Set() }, closed).mains
 }
 
-// The valves that would have dye on just one side, if it were poured in at the leak.
+// Where dye would go, if it were poured in at the leak.
+fn Town.dye(self, leak: Int, closable: Set<Text>) -> Water {
+  @pour(Water { nodes: Set(), mains: Set.of([leak]) }, closable)
+}
+
+// The valves that would have dye on just one side.
 pub fn Town.nearest_valves(self, leak: Int, closable: Set<Text>) -> Set<Text> {
-  dye = @pour(Water { nodes: Set(), mains: Set.of([leak]) }, closable)
+  dye = @dye(leak, closable)
   edge = @ends().filter(end => dye.mains.has(end.main) != dye.nodes.has(end.node))
   Set.of(edge.filter_map(end => copy end.valve))
+}
+
+pub fn Town.valves_passed(self, leak: Int, closable: Set<Text>) -> Set<Text> {
+  dye = @dye(leak, closable)
+  inside = @ends().filter(end => dye.mains.has(end.main) and dye.nodes.has(end.node))
+  Set.of(inside.filter_map(end => copy end.valve)).difference(closable)
+}
+
+pub fn Town.reservoirs_reached(self, leak: Int, closable: Set<Text>) -> Set<Text> {
+  dye = @dye(leak, closable)
+  Set.of(@reservoirs.filter(node => dye.nodes.has(node)).map(node => "{node}"))
 }
 
 pub fn Town.dry_customers(self, closed: Set<Text>) -> Set<Text> {
