@@ -231,6 +231,18 @@ test "a leak that can't be isolated gets a closing list once its valve is mended
   })
 }
 
+test "a repeated report doesn't ask for a valve that has since stuck open" {
+  with_server(() => {
+    crew = set_up_town()
+    retrying = crew.with_header("idempotency-key", "k")
+    _ = report_leak(crew, "spur")
+    expect report_valve(retrying, "spur-c", :stuck_open).json_at("also_close") == `["bc-c","cd-c"]`
+
+    _ = report_valve(crew, "bc-c", :stuck_open)
+    expect report_valve(retrying, "spur-c", :stuck_open).json_at("also_close") == `["cd-c"]`
+  })
+}
+
 test "those behind a valve that's stuck closed stay dry until it's mended" {
   with_server(() => {
     crew = set_up_town()
@@ -309,6 +321,41 @@ test "a repair's main and valves can't be removed until it's finished" {
   })
 }
 
+test "a repair keeps a valve that's moved away, and gains those that take its place" {
+  with_server(() => {
+    crew = set_up_town()
+    _ = report_leak(crew, "spur")
+
+    var ring = sample.ring()
+    ring.valves[6] = layout.Valve { id: "spur-c", main: "da", at: "d" }
+    expect admin().put("/networks/town", json.encode(ring)).json_at("also_close")
+      == `["bc-c","cd-c"]`
+    expect crew.get("/networks/town/outage").json_at("closed_valves") == `["bc-c","cd-c","spur-c"]`
+  })
+}
+
+test "a leak that's reported as its valve is removed gets a list for the network that stands" {
+  with_server(() => {
+    crew = set_up_town()
+    var ring = sample.ring()
+    ring.valves.retain(valve => valve.id != "ab-b")
+    (body, engineer_turn) = (json.encode(ring), each(0, 1))
+    statuses = simulate(only: [], () => tasks.map_index(2, i => {
+      if i == engineer_turn {
+        admin().put("/networks/town", body).status()
+      } else {
+        report_leak(crew, "ab").status()
+      }
+    }))
+
+    is_removed = crew.get("/networks/town/valves/ab-b").status() == 404
+    expect statuses[engineer_turn] == if is_removed { 200 } else { 409 }
+    expect statuses[1 - engineer_turn] == 201
+    expect crew.get("/networks/town/outage").json_at("repairs.0.closing_list")
+      == if is_removed { `["ab-a","bc-c"]` } else { `["ab-a","ab-b"]` }
+  })
+}
+
 // This writes behind the server's back.
 fn remove_main(id: Text) {
   db.transaction(tx => {
@@ -348,6 +395,24 @@ test "the database has a repair drop a valve that's stuck open, but not one that
 }
 
 // ## Everything together
+
+test "work on one network leaves another alone, though their ids are the same" {
+  with_server(() => {
+    crew = set_up_town()
+    id = report_leak(crew, "ab").int_at("id")
+    before = crew.get("/networks/town/outage").body
+
+    expect admin().put("/networks/other", json.encode(sample.ring())).status() == 201
+    expect crew.put("/networks/other/valves/ab-b", `{"condition":"stuck_open"}`).status() == 200
+    leak = crew.post("/networks/other/repairs", `{"main":"ab"}`)
+    expect crew.post("/networks/other/repairs/{id}/finish", "").status() == 404
+    expect crew.get("/networks/town/outage").body == before
+    expect crew.get("/networks/town/valves/ab-b").text_at("condition") == "working"
+
+    done = crew.post("/networks/other/repairs/{leak.int_at("id")}/finish", "")
+    expect done.json_at("reopen") == `["ab-a","bc-c"]`
+  })
+}
 
 test "crews who do as they're told keep every leak isolated, and the outage is as reported" {
   set_time_limit(5m)
