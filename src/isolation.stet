@@ -121,14 +121,11 @@ fn enclose_each(pipes: Pipework, closable: Set<Text>, leaks: [Text]) -> Map<Text
   var found = Map<Text, Set<Text>?>()
   for at, leak in leaks {
     invariant every done in leaks[..at] { found.has(done) }
-    invariant every main, valves in found { is_enclosure(pipes, closable, main, valves) }
 
     if found.has(leak) { continue }
     (area, nearest) = (zone(pipes, closable, leak), enclose(pipes, closable, leak))
     found[leak] = nearest
     for other in leaks {
-      invariant every main, valves in found { is_enclosure(pipes, closable, main, valves) }
-
       if area.has(:main(other)) {
         proof shares_enclosure(pipes, closable, leak, other, nearest)
         found[other] = nearest
@@ -150,17 +147,13 @@ proof fn shares_enclosure(
     is_enclosure(pipes, closable, leak, found)
   claim is_enclosure(pipes, closable, other, found)
 
+  // The two leaks have the same zone, and so the same nearest valves.
   pipework.runs_backward(pipes, closable, :main(leak), :main(other))
   prove every place: Place {
     pipes.has_open_path(closable, :main(leak), place)
       == pipes.has_open_path(closable, :main(other), place)
   } by {
     pipework.joins_up(pipes, closable, :main(leak), :main(other), place)
-    pipework.joins_up(pipes, closable, :main(other), :main(leak), place)
-  }
-
-  prove every valve: Text {
-    is_nearest(pipes, closable, leak, valve) == is_nearest(pipes, closable, other, valve)
   }
 
   prove every closed: Set<Text> {

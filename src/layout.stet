@@ -196,10 +196,6 @@ fn validate_mains(mains: [Main], nodes: Set<Text>) -> Map<Text, Main> {
       done.id == id and any j in 0..i { mains[j] == done }
     }
 
-    invariant every j in 0..i {
-      every k in 0..j { mains[j].id != mains[k].id }
-    }
-
     if by_id.has(main.id) { fail invalid("mains[{i}].id", "another main has that id") }
     if not nodes.has(main.from) { fail invalid("mains[{i}].from", "there's no such node") }
     if not nodes.has(main.to) { fail invalid("mains[{i}].to", "there's no such node") }

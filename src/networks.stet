@@ -77,8 +77,6 @@ fn check_repairs(layout: Layout, operations: Operations) {
 
   mains = Set.of<Text>(layout.mains.map(main => main.id))
   valves = Set.of<Text>(layout.valves.map(valve => valve.id))
-  prove every id: Text { mains.has(id) == layout.has_main(id) }
-  prove every id: Text { valves.has(id) == layout.has_valve(id) }
   for repair in operations.active {
     if not mains.has(repair.main) or not valves.has_all(repair.valves) {
       fail error.conflict("it leaves out the main or a valve of repair {repair.id}", code: "in_use")

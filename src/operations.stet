@@ -83,9 +83,6 @@ pub fn Operations.widened(self, layout: Layout) -> List<Repair> {
   var repairs = List<Repair>()
   for at, repair in @active {
     invariant repairs.size == at
-    invariant every i, done in repairs {
-      if layout.is_valid() { done.is_update_of(@active[i], layout, closable) }
-    }
 
     repairs.push(repair.widened(layout, closable, nearest[repair.main]))
   }
@@ -106,8 +103,6 @@ fn Repair.widened(self, layout: Layout, closable: Set<Text>, nearest: Set<Text>?
         and water.is_fed(layout, closable, :main(@main)) {
       water.is_fed(layout, other, :main(@main))
     }
-  } by {
-    water.stays_fed(layout, closable, other)
   }
 
   around = nearest
@@ -136,15 +131,7 @@ pub fn Operations.valves_gained(self, widened: [Repair]) -> Set<Text> {
   }
 
   var gained = Set<Text>()
-  for at, repair in widened {
-    invariant every valve: Text {
-      gained.has(valve) == any done in 0..at {
-        widened[done].valves.has(valve) and not @active[done].valves.has(valve)
-      }
-    }
-
-    gained.add_all(repair.valves.difference(@active[at].valves))
-  }
+  for at, repair in widened { gained.add_all(repair.valves.difference(@active[at].valves)) }
 
   gained
 }

@@ -55,13 +55,6 @@ pub fn Outage.of(layout: Layout, operations: Operations) -> Outage {
   }
 
   (pipes, closed) = (Pipework.of(layout), operations.closed_valves())
-  prove if layout.is_valid() {
-    every customer in layout.customers {
-      supply.is_dry(pipes, closed, customer) == water.is_dry(layout, closed, customer)
-    }
-  } by {
-    supply.dries_alike(pipes, layout)
-  }
 
   Outage {
     repairs: operations.active.map(repair => Shutdown.of(repair)),

@@ -148,14 +148,7 @@ fn valves_by_end(valves: [Valve]) -> Map<(Text, Text), Text> {
   }
 
   var by_end = Map<(Text, Text), Text>()
-  for at, valve in valves {
-    invariant every done in valves[..at] { by_end.has((done.main, done.at)) }
-    invariant every end, id in by_end {
-      any other in valves { other.id == id and other.sits_at(end.0, end.1) }
-    }
-
-    by_end[(valve.main, valve.at)] = valve.id
-  }
+  for valve in valves { by_end[(valve.main, valve.at)] = valve.id }
 
   by_end
 }

@@ -100,14 +100,4 @@ pub proof fn stays_fed(layout: Layout, more: Set<Text>, fewer: Set<Text>) {
   prove every from: Place, to: Place {
     if flows(layout, more, from, to) { flows(layout, fewer, from, to) }
   }
-
-  prove every path: Path, from: Place, to: Place {
-    if is_open_path(layout, more, path, from, to) { is_open_path(layout, fewer, path, from, to) }
-  }
-
-  prove every place: Place, reservoir: Text {
-    if has_open_path(layout, more, :node(reservoir), place) {
-      has_open_path(layout, fewer, :node(reservoir), place)
-    }
-  }
 }

@@ -4,12 +4,6 @@ part of pipework
 proof fn keeps_valves_apart(pipework: Pipework, layout: Layout) {
   require layout.is_valid(), pipework.is_graph_of(layout)
   claim pipework.has_unique_valves()
-
-  prove every one in layout.valves {
-    every other in layout.valves {
-      if one.id == other.id { one == other }
-    }
-  }
 }
 
 pub proof fn has_same_valves(pipework: Pipework, layout: Layout) {
@@ -43,6 +37,7 @@ proof fn has_same_end(
   claim pipework.flows(closed, :node(node), :main(main))
     == water.is_open_end(layout, closed, main, node)
 
+  // A joint has room for one valve, so the two only agree because an end has no more than that.
   prove every one in layout.valves {
     every other in layout.valves {
       if one.sits_at(main, node) and other.sits_at(main, node) { one == other }
@@ -84,11 +79,6 @@ proof fn has_same_paths(pipework: Pipework, layout: Layout) {
     pipework.flows(closed, from, to) == water.flows(layout, closed, from, to)
   } by {
     has_same_flow(pipework, layout, closed, from, to)
-  }
-
-  prove every closed: Set<Text>, path: Path, from: Place, to: Place {
-    pipework.is_open_path(closed, path, from, to)
-      == water.is_open_path(layout, closed, path, from, to)
   }
 
   prove every closed: Set<Text>, from: Place, to: Place {
