@@ -19,6 +19,11 @@ SPEC.md is silent on these. Each has the answer that the service gives today.
   the service can't know whether one has been reopened yet. A list to reopen is right when it's
   sent, but a leak that's reported a minute later may need one of those valves. A crew should look
   its repair or the valve up again just before opening it.
+- **What does it mean when a replacement moves a valve?** That the map was wrong about where it is.
+  An id stands for one real valve, so it stays stuck, or closed for its repairs, in its new place,
+  and `also_close` doesn't repeat it for a repair that already lists it. If an engineer gives a
+  closed valve's id to a different valve, the service takes that one to be closed. Refusing to move
+  a valve that's in use would prevent that, but would also block corrections during a repair.
 
 ## Rules that must always hold
 1. Once I've closed the listed valves, no water can get from any reservoir to my leak.

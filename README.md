@@ -78,25 +78,59 @@ customers, in up to 32 MiB of JSON, and 1,000 active repairs. At that size, on f
 takes under a second and entering the network takes 5 to 8.
 
 ## What's proved
-These hold for every network, of the functions that make the decisions:
+The proofs are about the network as its engineer entered it, and src/water.stet says what an open
+path in one is. They hold for every valid network, which is one whose ids are unique, whose
+references make sense, and which has at most one valve at each end of a main. The numbers are those
+of the rules in NOTES.md.
 
-- Closing the listed valves leaves no open path from any reservoir to the leak.
-- No list has a valve that's stuck open, and an active repair lets go of no other. A leak is
-  `cannot_isolate` only if water would reach it with every other valve closed.
-- A leak's first list keeps water wherever any safe choice of valves would. This assumes that no
-  two valves share an id, which is checked when a network is entered.
-- A finished repair's list to reopen has no valve that an active repair needs closed, and has every
-  other working valve of its own.
-- The outage names exactly the customers who have no open path from a reservoir to any of their
-  mains. Each household is named and counted once.
+**Entering a network**
+- The check on a network passes just the valid ones, and no route saves any other.
+- No route saves a network that leaves out a main or a valve of the active repairs that it loaded,
+  and that check refuses nothing else.
+- The check on supply refuses a network just when a customer is dry with every valve open.
+- The graph that's searched has the network's reservoirs, joints and valves, and no others.
 
-## What's only tested, or checked at run time
-- Turning a network into the graph that those functions search is tested. It's only proved that no
-  main is left out.
-- Loading and saving, passing the right rows to those functions, and the replies are tested. Crews
-  work on 40 random towns, and each step is compared with a plain model of the water.
+**Choosing valves**
+- Closing the listed valves leaves no open path from any reservoir to the leak (1).
+- No list has a valve that's stuck open, and an active repair lets go of no other valve of the
+  network. A leak is `cannot_isolate` just when water would reach it with all the rest closed (2).
+- A list gains the nearest valves that can be closed, if those isolate the leak, and no others.
+- A leak's first list keeps water wherever any safe choice of valves would, whichever valves are
+  closed already (6).
+- A replacement or a report on a valve only succeeds if it goes on to bring the repairs up to date.
+
+**What people are told**
+- A crew's closing list, and the outage's, have just that repair's valves. A leak that can't be
+  isolated has none, and its crew is told just the reservoirs and stuck valves that it reaches.
+- `also_close` has just the valves that repairs gained and that should still be closed. With the
+  lists from before the change, it covers the lists from after it.
+- A finished repair's `keep_closed` has just those of its valves that an active repair needs or
+  that are stuck closed. Its `reopen` has all the others, except any that's stuck open (3). A
+  valve's own `keep_closed` follows the same rule.
+- The outage has every active repair and closed valve, and names just the customers who have no
+  open path from a reservoir to any of their mains (4). A repair names just those whom it would
+  leave dry alone, or who would have water but for it.
+- Each household is named and counted once (5).
+
+**Where the proofs stop.** They can't see what SQL does. So it's only tested that a network, its
+stuck valves and its repairs load as they were saved, and with that, that a loaded network is still
+valid and a loaded list still isolates its leak. It's also only tested that a route passes those
+rows to the functions that build its reply, and sends what they return.
+
+## What's only tested
+- Crews work on 40 random towns, and the lists in their replies are compared with a plain model of
+  the water. Meanwhile the server is restarted, and an engineer adds, moves and removes valves,
+  mains and reservoirs. The model says which of those changes have to be refused.
 - Changes to a network take turns, by a lock on its row. That's tested with crews who report at the
-  same time, also through two copies of the server.
-- Roles, the checks on a network that's entered, retries and the largest network are tested.
-- On every commit, the database refuses to change a finished repair, or to let an active one drop a
-  valve that isn't stuck open.
+  same time, also through two copies of the server, and with a replacement that races a report.
+- Roles (7), the form of an id, retries, keeping networks apart and the largest network are tested.
+
+## What's checked at run time
+On every commit, the database refuses:
+
+- to change a finished repair;
+- to let an active repair drop a valve, unless that's in its network and stuck open;
+- to mark a valve as stuck open while an active repair still lists it;
+- to remove an active repair's main.
+
+It doesn't stop another program from deleting a listed valve and leaving the repair as it was.

@@ -18,7 +18,7 @@ import ./outage
 import ./repairs
 import ./valves
 
-// A new layout is checked against the repairs that were loaded under its network's lock.
+// A new layout is checked against the repairs that its own transaction has loaded.
 claim before layout_rows.replace(_, locked, _, operations) inside db.change {
   any operations_rows.load(_, network) returned loaded {
     network.id == locked.network.id and identical(loaded, operations)
