@@ -35,9 +35,10 @@ claim before operations_rows.widen_repairs(_, locked, layout) inside db.change {
     }
 }
 
-// Only these change where water can go, and each claims that it then widens the repairs.
+// Only these write a layout's rows, and each claims that it then widens the repairs.
 claim never uses access.Locked.nodes except [networks.enter_network]
 claim never uses access.Locked.mains except [networks.enter_network]
+claim never uses access.Locked.customers except [networks.enter_network]
 claim never uses access.Locked.valves except [networks.enter_network, valves.report_condition]
 
 fn add_routes(edit router: http.Router<Text>) {
