@@ -46,6 +46,18 @@ def running(copy=0):
         server.process.wait()
 
 
+def sql(statement):
+    """Runs a statement behind the server's back, and returns what it printed."""
+    psql = ["psql", os.environ["DATABASE_URL"], "--no-psqlrc", "-qAt", "-c", statement]
+    return subprocess.run(psql, check=True, stdout=subprocess.PIPE, text=True).stdout
+
+
+def freeze_statistics():
+    """Has Postgres take its statistics now, as it soon would by itself, and not again unasked."""
+    for table in ("node", "main", "valve", "customer", "repair"):
+        sql(f"alter table {table} set (autovacuum_enabled = false); analyze {table}")
+
+
 def grid(side, customer_count, with_valves=True):
     """A square grid of mains, fed at one corner. Its customers are spread over the mains in turn."""
     mains = [{"id": "trunk", "from": "dam", "to": "j0-0"}]
