@@ -12,7 +12,8 @@ sys.path.insert(0, os.path.join(os.path.dirname(__file__), "lib"))
 from service import freeze_statistics, grid, running, sql
 
 SUBURB = "/networks/suburb"
-town, suburb = grid(side=4, customer_count=20), grid(side=40, customer_count=1_000)
+hamlet, town = grid(side=1, customer_count=1), grid(side=4, customer_count=20)
+suburb = grid(side=40, customer_count=1_000)
 suburb_rows = sum(len(part) for part in suburb.values())
 
 
@@ -42,19 +43,22 @@ with running():
     pass  # It makes the tables.
 
 costs = {}
-for town_count in (0, 1, 3, 8, 30, 150):
+for kind, earlier, count in [
+    *(("towns", town, count) for count in (0, 1, 3, 8, 30, 150)),
+    *(("hamlets", hamlet, count) for count in (1, 200)),
+]:
     sql("truncate network cascade")
     before = rows_read()
     with running() as server:
-        for n in range(town_count):
-            server.call("PUT", f"/networks/town{n}", town, 201)
+        for n in range(count):
+            server.call("PUT", f"/networks/earlier{n}", earlier, 201)
         freeze_statistics()
 
         # Postgres keeps the plans that it makes now, while the tables are small.
-        for n in range(min(town_count, 3)):
-            server.call("PUT", f"/networks/town{n}", town)
+        for n in range(min(count, 3)):
+            server.call("PUT", f"/networks/earlier{n}", earlier)
         use_every_route(server)
-    costs[town_count] = (rows_read() - before) // suburb_rows
+    costs[f"{count} {kind}"] = (rows_read() - before) // suburb_rows
 
-print("reads for each row of the suburb, by the towns before it:", costs)
+print("reads for each row of the suburb, by what came before it:", costs)
 assert all(1 <= cost <= 100 for cost in costs.values()), costs
