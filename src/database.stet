@@ -135,5 +135,22 @@ pub Migrations is db.Schema {
         create index repair_by_active_main on repair (network_id, active_main)
         """,
     ),
+    // Postgres checks a foreign key row by row. For a network that its statistics don't have, any
+    // index that begins with network_id looks as good as the right one, and with the wrong one each
+    // check reads the whole network. So these keys go, and `main` keeps just one index. A layout is
+    // only saved whole, and is proved to be valid.
+    db.step(
+      "drop_main_foreign_keys",
+      """
+        alter table main
+          drop constraint main_network_id_from_node_fkey,
+          drop constraint main_network_id_to_node_fkey;
+        drop index main_by_from_node, main_by_to_node
+        """,
+    ),
+    db.step(
+      "drop_valve_foreign_key",
+      "alter table valve drop constraint valve_network_id_main_fkey",
+    ),
   ]
 }

@@ -47,7 +47,7 @@ for kind, earlier, count in [
     *(("towns", town, count) for count in (0, 1, 3, 8, 30, 150)),
     *(("hamlets", hamlet, count) for count in (1, 200)),
 ]:
-    sql("truncate network cascade")
+    sql("truncate network, node, main, valve, customer, repair")
     before = rows_read()
     with running() as server:
         for n in range(count):
