@@ -302,6 +302,23 @@ test "a new main that bypasses a shutdown widens it, and a stuck valve stays stu
   })
 }
 
+test "an engineer is told when a new main lets water into a repair, and no valve can stop it" {
+  with_server(() => {
+    crew = set_up_town()
+    (id, _) = (report_leak(crew, "spur").int_at("id"), report_leak(crew, "ab"))
+
+    var ring = sample.ring()
+    ring.mains.push(layout.Main { id: "bypass", from: "dam", to: "e" })
+    (retrying, body) = (admin().with_header("idempotency-key", "k"), json.encode(ring))
+    reply = retrying.put("/networks/town", body)
+    expect reply.status() == 200 and reply.json_at("also_close") == "[]"
+    expect reply.json_at("cannot_isolate") == "[{id}]"
+
+    _ = finish(crew, id)
+    expect retrying.put("/networks/town", body).json_at("cannot_isolate") == "[]"
+  })
+}
+
 test "a repair's main and valves can't be removed until it's finished" {
   with_server(() => {
     crew = set_up_town()
