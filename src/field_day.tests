@@ -9,6 +9,7 @@ import ./operations { Condition }
 import ./random_towns
 
 data Job { id: Int, main: Int, valves: Set<Text> }
+data Shutdown is Json { id: Int, status: Text }
 
 type Day {
   rng: random.Rng,
@@ -102,14 +103,23 @@ fn Day.try_valve(edit self) {
     @closed.add(valve)
   }
 
-  @close_more(reply)
+  shutdowns = json.decode<List<Shutdown>>(reply.json_at("outage.repairs"))
+  @close_more(
+    reply,
+    shutdowns.filter(shutdown => shutdown.status == "cannot_isolate").map(shutdown => shutdown.id),
+  )
   expect reply.json_at("outage") == @crew.get("/networks/town/outage").body
   expect reply.json_at("valve") == @crew.get("/networks/town/valves/{valve}").body
 }
 
-fn Day.close_more(edit self, reply: Reply) {
+// The reply to a change is enough to act on: once its valves are closed, water reaches just the
+// repairs that it warned of.
+fn Day.close_more(edit self, reply: Reply, warned: [Int]) {
   @also_close = names(reply, "also_close")
   @closed.add_all(@also_close)
+
+  wet = @town.wet_mains(@closed)
+  expect warned == @jobs.filter(job => wet.has(job.main)).map(job => job.id)
 }
 
 // A valve that's moved stays as it was, whether closed or stuck.
@@ -129,7 +139,7 @@ fn Day.replace_town(edit self) {
     @stuck_open.retain_all(valves)
     @stuck_closed.retain_all(valves)
     @closed.retain_all(valves)
-    @close_more(reply)
+    @close_more(reply, json.decode<List<Int>>(reply.json_at("cannot_isolate")))
   }
 }
 
