@@ -56,7 +56,7 @@ may. A write with an `Idempotency-Key` header is safe to retry. A paged list tak
 |-|-|-|
 | `POST /accounts` | admin | Adds an account, with a `name` and a `role` |
 | `POST /accounts/:id/token` | admin | Issues its token, and ends its last one |
-| `PUT /networks/:name` | engineer | Enters or replaces a network. `also_close` is what active repairs now need as well |
+| `PUT /networks/:name` | engineer | Enters or replaces a network. `also_close` is what active repairs now need as well. `cannot_isolate` has the ids of those that no valves can isolate, whose crews need warning |
 | `GET /networks`, `GET /networks/:name` | planner | Pages through the networks, or shows one |
 | `POST /networks/:name/repairs` | crew | Reports a leak in a `main`, and answers with its repair |
 | `POST /networks/:name/repairs/:id/finish` | crew | Finishes a repair, and answers with it |
@@ -104,6 +104,7 @@ of the rules in NOTES.md.
   isolated has none, and its crew is told just the reservoirs and stuck valves that it reaches.
 - `also_close` has just the valves that repairs gained and that should still be closed. With the
   lists from before the change, it covers the lists from after it.
+- A replacement's `cannot_isolate` has just the active repairs that have no closing list.
 - A finished repair's `keep_closed` has just those of its valves that an active repair needs or
   that are stuck closed. Its `reopen` has all the others, except any that's stuck open (3). A
   valve's own `keep_closed` follows the same rule.

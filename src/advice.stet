@@ -187,6 +187,25 @@ pub fn also_close(added: Set<Text>, operations: Operations) -> List<Text> {
   in_order(added.intersection(operations.closed_valves()))
 }
 
+// The ids of the active repairs that no valves can isolate, and so that `also_close` can't help.
+pub fn cannot_isolate(operations: Operations) -> List<Int> {
+  claim every id: Int {
+    result.has(id)
+      == any repair in operations.active { repair.id == id and repair.status != :enclosed }
+  }
+
+  // No water reaches a repair that isn't named.
+  claim every layout: Layout, closable: Set<Text> {
+    every repair in operations.active {
+      if repair.is_sound(layout, closable) and not result.has(repair.id) {
+        not water.is_fed(layout, repair.valves, :main(repair.main))
+      }
+    }
+  }
+
+  operations.active.filter(repair => repair.status != :enclosed).map(repair => repair.id)
+}
+
 // Crews that had closed their lists, and then close what a change asks for, have missed no valve.
 pub proof fn also_close_is_enough(before: Operations, after: Operations) {
   require before.active.size == after.active.size

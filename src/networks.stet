@@ -60,14 +60,15 @@ fn enter_network(
   Noted { note: (), reply: Entered { network: name, is_new, added } }
 }
 
-data Outcome is Json { name: Text, also_close: List<Text> }
+data Outcome is Json { name: Text, also_close: List<Text>, cannot_isolate: List<Int> }
 
 fn show_entered(engineer: Engineer, edit tx: Tx, entered: Entered) -> http.Response? {
   network = access.find_network(edit tx, engineer.caller, entered.network)
-  also_close = advice.also_close(entered.added, operations_rows.load(edit tx, network))
+  operations = operations_rows.load(edit tx, network)
   http.json(if entered.is_new { 201 } else { 200 }, json.encode(Outcome {
     name: entered.network,
-    also_close,
+    also_close: advice.also_close(entered.added, operations),
+    cannot_isolate: advice.cannot_isolate(operations),
   }))
 }
 
