@@ -22,8 +22,18 @@ SPEC.md is silent on these. Each has the answer that the service gives today.
 - **What does it mean when a replacement moves a valve?** That the map was wrong about where it is.
   An id stands for one real valve, so it stays stuck, or closed for its repairs, in its new place,
   and `also_close` doesn't repeat it for a repair that already lists it. If an engineer gives a
-  closed valve's id to a different valve, the service takes that one to be closed. Refusing to move
-  a valve that's in use would prevent that, but would also block corrections during a repair.
+  closed valve's id to a different valve, the service takes that one to be closed, so a crew that
+  goes by `also_close` can leave water a way in. Refusing to move a valve that's in use would
+  prevent that, but would also block corrections during a repair. Repeating a moved valve in
+  `also_close` would only cost a crew a visit.
+- **Will anything else write to the database?** The service assumes not, and doesn't check a network
+  again as it loads it. If a listed valve's row is deleted by hand, its repair still shows as
+  `enclosed`, with the wrong people affected. Reports of leaks and valves on that network then get
+  500, until an engineer enters it again. A rule in the database would prevent that, but would slow
+  every replacement.
+- **Should a closing list have a largest size?** It has none, and each repair keeps its own copy.
+  With 25,000 valves around one zone, 250 leaks in it work, at 5 to 13 seconds a report. With 400,
+  a change runs out of memory, gets 500 and isn't saved. A limit would refuse such a leak outright.
 
 ## Rules that must always hold
 1. Once I've closed the listed valves, no water can get from any reservoir to my leak.
@@ -51,3 +61,5 @@ SPEC.md is silent on these. Each has the answer that the service gives today.
   refused if it leaves out an active repair's main or one of its valves. If two engineers replace
   it, the later one wins.
 - Every account can read every network.
+- `ADMIN_TOKEN` always signs in as account 1. A token that's issued to that account works beside it,
+  and outlasts a change of `ADMIN_TOKEN`.

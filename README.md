@@ -75,7 +75,8 @@ may. A write with an `Idempotency-Key` header is safe to retry. A paged list tak
 
 A network can have 1,000 reservoirs, 50,000 junctions, 50,000 mains, 100,000 valves and 200,000
 customers, in up to 32 MiB of JSON, and 1,000 active repairs. At that size, on four cores, a report
-takes under a second and entering the network takes 5 to 8.
+takes about a second and entering the network takes 4 to 8. Hundreds of repairs that each list tens
+of thousands of valves are too much for it (see NOTES.md).
 
 ## What's proved
 The proofs are about the network as its engineer entered it, and src/water.stet says what an open
@@ -115,8 +116,9 @@ of the rules in NOTES.md.
 
 **Where the proofs stop.** They can't see what SQL does. So it's only tested that a network, its
 stuck valves and its repairs load as they were saved, and with that, that a loaded network is still
-valid and a loaded list still isolates its leak. It's also only tested that a route passes those
-rows to the functions that build its reply, and sends what they return.
+valid and a loaded list still isolates its leak. It's also only tested that a new leak is given its
+list, that the lists which were worked out are the ones saved, and that a route passes the right
+rows and gained valves to the functions that build its reply, and sends what they return.
 
 ## What's only tested
 - Crews work on 40 random towns, and the lists in their replies are compared with a plain model of
@@ -125,6 +127,8 @@ rows to the functions that build its reply, and sends what they return.
 - Changes to a network take turns, by a lock on its row. That's tested with crews who report at the
   same time, also through two copies of the server, and with a replacement that races a report.
 - Roles (7), the form of an id, retries, keeping networks apart and the largest network are tested.
+- The rows that Postgres reads for a network are counted, after several mixes of earlier networks,
+  and stay in proportion to its size. The scripts for that need `psql`.
 
 ## What's checked at run time
 On every commit, the database refuses:
@@ -134,4 +138,5 @@ On every commit, the database refuses:
 - to mark a valve as stuck open while an active repair still lists it;
 - to remove an active repair's main.
 
-It doesn't stop another program from deleting a listed valve and leaving the repair as it was.
+It doesn't stop another program from deleting a listed valve and leaving the repair as it was, or
+from making a network invalid, as by deleting a node or a main that something refers to.
