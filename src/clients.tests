@@ -2,6 +2,7 @@
 import json
 import server/scenarios { Reply, TestClient, as_user }
 import ./access { Role }
+import ./layout { Layout }
 import ./operations { Condition }
 import ./sample
 
@@ -19,9 +20,9 @@ pub fn add_user(name: Str, role: Role) -> TestClient {
   with_token(name, admin().post("/accounts/{id}/token", "").text_at("token"))
 }
 
-// Enters the sample network as "town", and returns a crew.
-pub fn set_up_town() -> TestClient {
-  expect admin().put("/networks/town", json.encode(sample.ring())).status() == 201
+// Enters a network as "town", and returns a crew.
+pub fn set_up_town(layout: Layout = sample.ring()) -> TestClient {
+  expect admin().put("/networks/town", json.encode(layout)).status() == 201
   add_user("crew", :crew)
 }
 

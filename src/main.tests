@@ -346,7 +346,7 @@ test "a repair keeps a valve that's moved away, and gains those that take its pl
     var ring = sample.ring()
     ring.valves[6] = layout.Valve { id: "spur-c", main: "da", at: "d" }
     expect admin().put("/networks/town", json.encode(ring)).json_at("also_close")
-      == `["bc-c","cd-c"]`
+      == `["bc-c","cd-c","spur-c"]`
     expect crew.get("/networks/town/outage").json_at("closed_valves") == `["bc-c","cd-c","spur-c"]`
   })
 }
@@ -408,6 +408,97 @@ test "the database has a repair drop a valve that's stuck open, but not one that
         tx.execute("update repair set valves = array['ab-a', 'bc-c']")
       }) succeeds
     }
+  })
+}
+
+// ## Moving a valve
+
+// Enters the gardens, and reports a leak in kloof. Returns its crew, and the path of its repair.
+fn set_up_kloof_leak() -> (TestClient, Text) {
+  crew = set_up_town(sample.gardens())
+  leak = report_leak(crew, "kloof")
+  expect leak.json_at("closing_list") == `["v1","v2"]`
+  (crew, "/networks/town/repairs/{leak.int_at("id")}")
+}
+
+// The gardens with just these valves, each given as its id, its main and its node.
+fn gardens_with(valves: [(Str, Str, Str)]) -> Text {
+  var gardens = sample.gardens()
+  gardens.valves = valves.map(((id, main, at)) => layout.Valve { id, main, at })
+  json.encode(gardens)
+}
+
+fn gardens_with_v2_for_v3() -> Text {
+  gardens_with([("v1", "kloof", "molteno"), ("v2", "mill", "b")])
+}
+
+test "a crew is sent to a valve on its list that has moved" {
+  with_server(() => {
+    (crew, repair) = set_up_kloof_leak()
+    reply = admin().put("/networks/town", gardens_with_v2_for_v3())
+    expect reply.status() == 200 and reply.json_at("also_close") == `["v2"]`
+    expect reply.json_at("cannot_isolate") == "[]"
+    expect crew.get(repair).json_at("closing_list") == `["v1","v2"]`
+    expect crew.get(repair).json_at("affected.tanker_sites") == `["clinic"]`
+  })
+}
+
+test "a retry names a moved valve while it's needed, and a new request moves nothing" {
+  with_server(() => {
+    (crew, repair) = set_up_kloof_leak()
+    (retrying, body) = (admin().with_header("idempotency-key", "k"), gardens_with_v2_for_v3())
+    expect retrying.put("/networks/town", body).json_at("also_close") == `["v2"]`
+    expect retrying.put("/networks/town", body).json_at("also_close") == `["v2"]`
+    expect admin().put("/networks/town", body).json_at("also_close") == "[]"
+
+    if each(true, false) {
+      _ = crew.post("{repair}/finish", "")
+    } else {
+      _ = report_valve(crew, "v2", :stuck_open)
+    }
+
+    expect retrying.put("/networks/town", body).json_at("also_close") == "[]"
+  })
+}
+
+test "a valve that has moved and one that's gained are each named once, in order" {
+  with_server(() => {
+    (crew, repair) = set_up_kloof_leak()
+    body = gardens_with([("v1", "kloof", "molteno"), ("v2", "mill", "b"), ("v3", "kloof", "a")])
+    expect admin().put("/networks/town", body).json_at("also_close") == `["v2","v3"]`
+    expect crew.get(repair).json_at("closing_list") == `["v1","v2","v3"]`
+  })
+}
+
+test "valves that swap the ends of a main have both moved" {
+  with_server(() => {
+    (crew, repair) = set_up_kloof_leak()
+    body = gardens_with([("v1", "kloof", "a"), ("v2", "kloof", "molteno"), ("v3", "mill", "b")])
+    expect admin().put("/networks/town", body).json_at("also_close") == `["v1","v2"]`
+    expect crew.get(repair).json_at("closing_list") == `["v1","v2"]`
+  })
+}
+
+test "nobody is sent to a moved valve that no repair holds, and it keeps its condition" {
+  with_server(() => {
+    (crew, _) = set_up_kloof_leak()
+    _ = report_valve(crew, "v3", :stuck_closed)
+    body = gardens_with([("v1", "kloof", "molteno"), ("v2", "kloof", "a"), ("v3", "mill", "a")])
+    expect admin().put("/networks/town", body).json_at("also_close") == "[]"
+    expect crew.get("/networks/town/valves/v3").text_at("condition") == "stuck_closed"
+  })
+}
+
+test "a crew that can't isolate its leak is sent to a moved valve that it keeps closed" {
+  with_server(() => {
+    (crew, repair) = set_up_kloof_leak()
+    _ = report_valve(crew, "v1", :stuck_open)
+    expect crew.get(repair).json_at("keep_closed") == `["v2"]`
+
+    body = gardens_with([("v1", "kloof", "molteno"), ("v2", "mill", "a"), ("v3", "mill", "b")])
+    reply = admin().put("/networks/town", body)
+    expect reply.json_at("also_close") == `["v2"]`
+    expect reply.json_at("cannot_isolate") == "[{crew.get(repair).int_at("id")}]"
   })
 }
 

@@ -44,3 +44,25 @@ pub fn ring() -> Layout {
     ],
   }
 }
+
+// README.md's network.
+pub fn gardens() -> Layout {
+  Layout {
+    reservoirs: ["molteno"],
+    junctions: ["a", "b"],
+    mains: [
+      Main { id: "kloof", from: "molteno", to: "a" },
+      Main { id: "orange", from: "molteno", to: "b" },
+      Main { id: "mill", from: "a", to: "b" },
+    ],
+    valves: [
+      Valve { id: "v1", main: "kloof", at: "molteno" },
+      Valve { id: "v2", main: "kloof", at: "a" },
+      Valve { id: "v3", main: "mill", at: "b" },
+    ],
+    customers: [
+      household("12-kloof", "kloof"),
+      Customer { id: "clinic", kind: :priority_site, mains: ["mill"] },
+    ],
+  }
+}
