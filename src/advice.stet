@@ -1,7 +1,7 @@
 // What a crew is told about its repair. It's worked out afresh for each reply.
 import json { Json }
 import ./isolation
-import ./layout { CustomerKind, Layout }
+import ./layout { CustomerKind, Layout, Valve }
 import ./operations { Operations, Repair }
 import ./pipework { Pipework }
 import ./supply { Affected }
@@ -213,6 +213,25 @@ pub proof fn also_close_is_enough(before: Operations, after: Operations) {
     every valve in repair.valves {
       before.active[at].valves.has(valve)
         or also_close(before.valves_gained(after.active), after).has(valve)
+    }
+  }
+}
+
+// Nor has a replacement left them at the wrong place: each valve on a list is either where its crew
+// closed it, or is asked for. `earlier` and `later` are the network's valves on either side of it.
+pub proof fn also_close_follows_valves(
+  before: Operations,
+  after: Operations,
+  earlier: [Valve],
+  later: [Valve],
+) {
+  require before.active.size == after.active.size
+  claim every at, repair in after.active {
+    every valve in later {
+      if repair.valves.has(valve.id) {
+        (before.active[at].valves.has(valve.id) and earlier.has(valve))
+          or also_close(before.valves_gained(after.active), after).has(valve.id)
+      }
     }
   }
 }

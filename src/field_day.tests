@@ -17,6 +17,7 @@ type Day {
   town: Town,
   jobs: List<Job> = [],
   also_close: Set<Text> = Set(),  // what the latest step asked for
+  moved: Set<Text> = Set(),       // by the latest step
   closed: Set<Text> = Set(),      // as the valves really are
   stuck_open: Set<Text> = Set(),
   stuck_closed: Set<Text> = Set(),
@@ -122,7 +123,8 @@ fn Day.close_more(edit self, reply: Reply, warned: [Int]) {
   expect warned == @jobs.filter(job => wet.has(job.main)).map(job => job.id)
 }
 
-// A valve that's moved stays as it was, whether closed or stuck.
+// A valve that's moved may be a different one, so it's open until a crew is sent to close it. One
+// that's stuck stays so.
 fn Day.replace_town(edit self) {
   var town = copy @town
   for _ in 0..=@rng.below(2) { random_towns.alter(edit @rng, edit town) }
@@ -135,6 +137,8 @@ fn Day.replace_town(edit self) {
     expect reply.status() == 409 and reply.text_at("code") == "in_use"
   } else {
     expect reply.status() == 200
+    @moved = town.valves_moved_since(@town)
+    @closed.remove_all(@moved.difference(@stuck_closed))
     @town = town
     @stuck_open.retain_all(valves)
     @stuck_closed.retain_all(valves)
@@ -146,7 +150,7 @@ fn Day.replace_town(edit self) {
 fn Day.check_jobs(edit self) {
   closable = @closable()
   replies = @jobs.map(job => @crew.get("/networks/town/repairs/{job.id}"))
-  var gained = Set<Text>()
+  var to_visit = Set<Text>()
   for at, edit job in @jobs {
     can_isolate = not @town.wet_mains(closable).has(job.main)
     expect replies[at].text_at("status") == if can_isolate { "enclosed" } else { "cannot_isolate" }
@@ -161,12 +165,14 @@ fn Day.check_jobs(edit self) {
       expect names(replies[at], "stuck_valves") == @town.valves_passed(job.main, closable)
     }
 
-    gained.add_all(valves.difference(job.valves))
+    to_visit.add_all(valves.difference(job.valves))
+    to_visit.add_all(valves.intersection(@moved))
     job.valves = valves
   }
 
-  expect @also_close == gained
+  expect @also_close == to_visit
   @also_close.clear()
+  @moved.clear()
 
   for at, job in @jobs {
     but_for_it =

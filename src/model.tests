@@ -21,6 +21,12 @@ fn Town.ends(self) -> List<End> {
 
 pub fn Town.valves(self) -> List<Text> { @ends().filter_map(end => copy end.valve) }
 
+// The valves that both towns have, but on different mains or at different nodes.
+pub fn Town.valves_moved_since(self, earlier: Town) -> Set<Text> {
+  moved = @ends().filter(end => earlier.ends().any(was => was.valve == end.valve and was != end))
+  Set.of(moved.filter_map(end => copy end.valve))
+}
+
 data Water { nodes: Set<Int>, mains: Set<Int> }
 
 // Lets water through each open end, over and over, for as long as it could go any further.
