@@ -19,13 +19,6 @@ SPEC.md is silent on these. Each has the answer that the service gives today.
   the service can't know whether one has been reopened yet. A list to reopen is right when it's
   sent, but a leak that's reported a minute later may need one of those valves. A crew should look
   its repair or the valve up again just before opening it.
-- **What does it mean when a replacement moves a valve?** That the map was wrong about where it is.
-  An id stands for one real valve, so it stays stuck, or closed for its repairs, in its new place,
-  and `also_close` doesn't repeat it for a repair that already lists it. If an engineer gives a
-  closed valve's id to a different valve, the service takes that one to be closed, so a crew that
-  goes by `also_close` can leave water a way in. Refusing to move a valve that's in use would
-  prevent that, but would also block corrections during a repair. Repeating a moved valve in
-  `also_close` would only cost a crew a visit.
 - **Will anything else write to the database?** The service assumes not, and doesn't check a network
   again as it loads it. If a listed valve's row is deleted by hand, its repair still shows as
   `enclosed`, with the wrong people affected. Reports of leaks and valves on that network then get
@@ -44,6 +37,8 @@ SPEC.md is silent on these. Each has the answer that the service gives today.
 5. A household that is dry under several shutdowns counts once.
 6. A leak's first closing list leaves no tap dry that another safe choice of valves would spare.
 7. Only engineers change a network, and only crews and engineers report on it.
+8. If I've closed my list, and then close what each replacement's `also_close` names, I've been sent
+   to every valve on my list in the place where the network now has it.
 
 ## Other rules
 - An id is 1 to 64 ASCII letters, digits, `-`, `_` or `.`, and begins with a letter or digit. Case
@@ -60,6 +55,8 @@ SPEC.md is silent on these. Each has the answer that the service gives today.
 - Replacing a network keeps its repairs, and the conditions of valves that keep their ids. It's
   refused if it leaves out an active repair's main or one of its valves. If two engineers replace
   it, the later one wins.
+- A retry's `also_close` has the same valves as the first reply's, whether gained or moved, apart
+  from any that no longer has to be closed.
 - Every account can read every network.
 - `ADMIN_TOKEN` always signs in as account 1. A token that's issued to that account works beside it,
   and outlasts a change of `ADMIN_TOKEN`.

@@ -56,7 +56,7 @@ may. A write with an `Idempotency-Key` header is safe to retry. A paged list tak
 |-|-|-|
 | `POST /accounts` | admin | Adds an account, with a `name` and a `role` |
 | `POST /accounts/:id/token` | admin | Issues its token, and ends its last one |
-| `PUT /networks/:name` | engineer | Enters or replaces a network. `also_close` is what active repairs now need as well. `cannot_isolate` has the ids of those that no valves can isolate, whose crews need warning |
+| `PUT /networks/:name` | engineer | Enters or replaces a network. `also_close` has the valves that active repairs gained, and any of theirs that moved. `cannot_isolate` has the ids of those that no valves can isolate, whose crews need warning |
 | `GET /networks`, `GET /networks/:name` | planner | Pages through the networks, or shows one |
 | `POST /networks/:name/repairs` | crew | Reports a leak in a `main`, and answers with its repair |
 | `POST /networks/:name/repairs/:id/finish` | crew | Finishes a repair, and answers with it |
@@ -72,6 +72,12 @@ may. A write with an `Idempotency-Key` header is safe to retry. A paged list tak
 | `enclosed` | `closing_list`, and who is `affected` |
 | `cannot_isolate` | The reservoirs that it's `fed_by`, the `stuck_valves` that it reaches, valves to `keep_closed`, and who is `affected` |
 | `finished` | Its valves to `reopen`, and those to `keep_closed` |
+
+A valve has *moved* when a replacement keeps its id and changes its `main` or its `at`. The service
+can't know whether that's still the same real valve. So if an active repair has it on its
+`closing_list` or its `keep_closed`, it stays there, and `also_close` sends a crew to its new place.
+It also keeps its condition: a stuck valve's id, given to a different valve, takes the condition
+with it. Give a different valve a new id, or report it as `working`.
 
 A network can have 1,000 reservoirs, 50,000 junctions, 50,000 mains, 100,000 valves and 200,000
 customers, in up to 32 MiB of JSON, and 1,000 active repairs. At that size, on four cores, a report
@@ -103,8 +109,9 @@ of the rules in NOTES.md.
 **What people are told**
 - A crew's closing list, and the outage's, have just that repair's valves. A leak that can't be
   isolated has none, and its crew is told just the reservoirs and stuck valves that it reaches.
-- `also_close` has just the valves that repairs gained and that should still be closed. With the
-  lists from before the change, it covers the lists from after it.
+- `also_close` has just the valves that repairs gained, and those of theirs that a replacement
+  moved, if they should still be closed. With the lists from before the change, it covers the lists
+  from after it, with each valve in the place where the network now has it (8).
 - A replacement's `cannot_isolate` has just the active repairs that have no closing list.
 - A finished repair's `keep_closed` has just those of its valves that an active repair needs or
   that are stuck closed. Its `reopen` has all the others, except any that's stuck open (3). A
@@ -118,12 +125,13 @@ of the rules in NOTES.md.
 stuck valves and its repairs load as they were saved, and with that, that a loaded network is still
 valid and a loaded list still isolates its leak. It's also only tested that a new leak is given its
 list, that the lists which were worked out are the ones saved, and that a route passes the right
-rows and gained valves to the functions that build its reply, and sends what they return.
+rows and valves to the functions that build its reply, and sends what they return.
 
 ## What's only tested
 - Crews work on 40 random towns, and the lists in their replies are compared with a plain model of
   the water. Meanwhile the server is restarted, and an engineer adds, moves and removes valves,
-  mains and reservoirs. The model says which of those changes have to be refused.
+  mains and reservoirs. The model says which of those changes have to be refused, and takes a valve
+  that has moved to be open until a crew is sent to it.
 - Changes to a network take turns, by a lock on its row. That's tested with crews who report at the
   same time, also through two copies of the server, and with a replacement that races a report.
 - Roles (7), the form of an id, retries, keeping networks apart and the largest network are tested.

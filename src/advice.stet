@@ -177,8 +177,8 @@ pub fn for_finished(repair: Repair, operations: Operations) -> Advice {
   })
 }
 
-// The valves that a change added to repairs' lists, apart from any that are no longer needed, as
-// may be so by the time of a retry.
+// The valves that a change added to repairs' lists or moved, apart from any that are no longer
+// needed, as may be so by the time of a retry.
 pub fn also_close(added: Set<Text>, operations: Operations) -> List<Text> {
   claim every valve: Text {
     result.has(valve) == (added.has(valve) and operations.is_closed(valve))
@@ -230,7 +230,10 @@ pub proof fn also_close_follows_valves(
     every valve in later {
       if repair.valves.has(valve.id) {
         (before.active[at].valves.has(valve.id) and earlier.has(valve))
-          or also_close(before.valves_gained(after.active), after).has(valve.id)
+          or also_close(
+            before.valves_gained(after.active).union(before.valves_moved(earlier, later)),
+            after,
+          ).has(valve.id)
       }
     }
   }

@@ -47,7 +47,11 @@ pub fn load_without_customers(edit tx: Tx, network: Network) -> Layout {
     reservoirs: nodes.filter(node => node.is_reservoir).map(node => node.id),
     junctions: nodes.filter(node => not node.is_reservoir).map(node => node.id),
     mains: tx.all<Main>("select * from {network.mains()} order by id"),
-    valves: tx.all<Valve>("select * from {network.valves()} order by id"),
+    valves: load_valves(edit tx, network),
     customers: [],
   }
+}
+
+pub fn load_valves(edit tx: Tx, network: Network) -> List<Valve> {
+  tx.all<Valve>("select * from {network.valves()} order by id")
 }

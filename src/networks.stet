@@ -31,6 +31,7 @@ fn list_networks(user: SignedIn<Text>, paging: owned.Wanted<100>) -> Page<Listed
   db.page<Listed>(access.networks(user), "name", paging.page())
 }
 
+// This is stored for retries. A valve that has moved counts as `added`, in its new place.
 data Entered is Json { network: Text, is_new: Bool, added: Set<Text> }
 
 fn enter_network(
@@ -43,8 +44,17 @@ fn enter_network(
     after layout_rows.replace(_, _, _, _) returned _ { operations_rows.widen_repairs returned _ }
   }
 
+  // It asks for just the valves that repairs gained, and those of theirs that it moved.
+  claim before layout_rows.load_valves(_, _) { layout_rows.replace never called }
   claim if succeeds {
-    last operations_rows.widen_repairs returned gained and identical(result.reply.added, gained)
+    last layout_rows.load_valves returned earlier
+      and last operations_rows.widen_repairs returned gained
+      and any layout_rows.replace(_, _, _, operations) returned _ {
+        every id: Text {
+          result.reply.added.has(id)
+            == (gained.has(id) or operations.has_moved(earlier, layout.valves, id))
+        }
+      }
   }
 
   layout.validate()
@@ -53,11 +63,12 @@ fn enter_network(
   (locked, is_new) = access.lock_or_add_network(edit tx, engineer, name)
   operations = operations_rows.load(edit tx, locked.network)
   check_repairs(layout, operations)
+  moved = operations.valves_moved(layout_rows.load_valves(edit tx, locked.network), layout.valves)
   layout_rows.replace(edit tx, locked, layout, operations)
 
   // A new main may bypass the valves of a repair that's under way.
-  added = operations_rows.widen_repairs(edit tx, locked, layout)
-  Noted { note: (), reply: Entered { network: name, is_new, added } }
+  gained = operations_rows.widen_repairs(edit tx, locked, layout)
+  Noted { note: (), reply: Entered { network: name, is_new, added: gained.union(moved) } }
 }
 
 data Outcome is Json { name: Text, also_close: List<Text>, cannot_isolate: List<Int> }

@@ -136,6 +136,23 @@ pub fn Operations.valves_gained(self, widened: [Repair]) -> Set<Text> {
   gained
 }
 
+// Whether an active repair holds the valve, and `later` has it in a place where `earlier` didn't.
+pub spec fn Operations.has_moved(self, earlier: [Valve], later: [Valve], id: Text) -> Bool {
+  (any repair in @active { repair.valves.has(id) })
+    and any valve in later { valve.id == id and not earlier.has(valve) }
+}
+
+// An id that has moved may now stand for a different valve, which no crew has closed.
+pub fn Operations.valves_moved(self, earlier: [Valve], later: [Valve]) -> Set<Text> {
+  claim every id: Text { result.has(id) == @has_moved(earlier, later, id) }
+
+  var held = Set<Text>()
+  for repair in @active { held.add_all(repair.valves) }
+
+  were = Set.of(earlier.filter(valve => held.has(valve.id)))
+  Set.of(later.filter(valve => held.has(valve.id) and not were.has(valve)).map(valve => valve.id))
+}
+
 pub fn Operations.without(self, id: Int) -> Operations {
   claim every valve: Text {
     result.is_closed(valve)
