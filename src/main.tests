@@ -502,6 +502,27 @@ test "a crew that can't isolate its leak is sent to a moved valve that it keeps 
   })
 }
 
+// ## Keeping a saved network whole
+
+test "the database refuses to leave a main without a node, or a valve without its main" {
+  with_server(() => {
+    crew = set_up_town(sample.gardens())
+    with db.Pool = db.new_pool(), db.Db = test_db.of_scene() {
+      expect db.execute("delete from main where id = 'mill'") fails _
+      expect db.execute("delete from node where id = 'molteno'") fails _
+      expect db.execute("update main set to_node = 'nowhere' where id = 'orange'") fails _
+      expect db.execute("""
+        insert into valve (network_id, id, main, node) select id, 'v4', 'nowhere', 'a' from network
+        """) fails _
+    }
+
+    leak = report_leak(crew, "kloof")
+    expect leak.json_at("closing_list") == `["v1","v2"]`
+    expect leak.json_at("affected")
+      == `{"household_count":1,"households":["12-kloof"],"tanker_sites":[]}`
+  })
+}
+
 // ## Everything together
 
 test "work on one network leaves another alone, though their ids are the same" {
