@@ -8,6 +8,7 @@ import server/scenarios { TestClient, anonymous, kill, start }
 import server/test_db
 import ./clients { add_user, admin, admin_token, finish, report_leak, report_valve, set_up_town }
 import ./field_day
+import ./hand_edits
 import ./layout
 import ./sample
 
@@ -520,6 +521,31 @@ test "the database refuses to leave a main without a node, or a valve without it
     expect leak.json_at("closing_list") == `["v1","v2"]`
     expect leak.json_at("affected")
       == `{"household_count":1,"households":["12-kloof"],"tanker_sites":[]}`
+  })
+}
+
+test "the database commits just the edits that leave every network whole" {
+  set_time_limit(2m)
+  with_server(() => {
+    with db.Pool = db.new_pool(), db.Db = test_db.of_scene() {
+      hand_edits.play(u64(each(0..8)), transactions: 60)
+    }
+  })
+}
+
+test "a main or a valve can't be left in a network that isn't there" {
+  with_server(() => {
+    _ = set_up_town(sample.gardens())
+    with db.Pool = db.new_pool(), db.Db = test_db.of_scene() {
+      expect db.execute("insert into main values (0, 'stray', 'a', 'b')") fails _
+      expect db.execute("update valve set network_id = 0 where id = 'v3'") fails _
+      expect db.execute("truncate network cascade") fails _
+      expect db.transaction(tx => {
+        tx.execute("delete from customer")
+        tx.execute("delete from node")
+        tx.execute("delete from network")
+      }) fails _
+    }
   })
 }
 
