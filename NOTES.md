@@ -39,6 +39,8 @@ SPEC.md is silent on these. Each has the answer that the service gives today.
 7. Only engineers change a network, and only crews and engineers report on it.
 8. If I've closed my list, and then close what each replacement's `also_close` names, I've been sent
    to every valve on my list in the place where the network now has it.
+9. I'm never given a closing list or an outage from a network in which a main has lost a node, or a
+   valve its main.
 
 ## Other rules
 - An id is 1 to 64 ASCII letters, digits, `-`, `_` or `.`, and begins with a letter or digit. Case

@@ -135,8 +135,10 @@ rows and valves to the functions that build its reply, and sends what they retur
 - Changes to a network take turns, by a lock on its row. That's tested with crews who report at the
   same time, also through two copies of the server, and with a replacement that races a report.
 - Roles (7), the form of an id, retries, keeping networks apart and the largest network are tested.
+- The database commits just the edits that leave networks whole (9). That's tested with random
+  transactions by hand, and with two that race, at each isolation level.
 - The rows that Postgres reads for a network are counted, after several mixes of earlier networks,
-  and stay in proportion to its size. The scripts for that need `psql`.
+  and stay in proportion to its size. Several scripts need `psql`.
 
 ## What's checked at run time
 On every commit, the database refuses:
@@ -144,7 +146,9 @@ On every commit, the database refuses:
 - to change a finished repair;
 - to let an active repair drop a valve, unless that's in its network and stuck open;
 - to mark a valve as stuck open while an active repair still lists it;
-- to remove an active repair's main.
+- to remove an active repair's main;
+- to leave a main without one of its nodes, or a valve without its main (9).
 
-It doesn't stop another program from deleting a listed valve and leaving the repair as it was, or
-from making a network invalid, as by deleting a node or a main that something refers to.
+If a network was broken before that last check was added, the server won't start, and says that the
+migration `check_saved_networks` was rejected. Postgres's log names the network. Enter it again with
+the build that you had before, and then start this one.

@@ -152,5 +152,92 @@ pub Migrations is db.Schema {
       "drop_valve_foreign_key",
       "alter table valve drop constraint valve_network_id_main_fkey",
     ),
+    // This does the job of those keys. A write that could break a network puts it in
+    // `unchecked_network`, and the commit checks it once, and takes it out again. A rule from
+    // db_rules would run for each row that's written, which doubles the time to replace a city.
+    //
+    // The check has no join, so no plan can read the network again for each row. It updates the
+    // network's row so that writers take turns, and one whose snapshot is out of date is refused.
+    db.step(
+      "network_is_whole",
+      """
+        create table unchecked_network (id bigint primary key);
+
+        create function check_network() returns trigger
+        language plpgsql set enable_seqscan = off as $$
+        begin
+          update network set name = name where id = new.id;
+          if exists (
+            select unnest(array[from_node, to_node]) from main where network_id = new.id
+            except select id from node where network_id = new.id
+          ) or exists (
+            select valve.main from valve where network_id = new.id
+            except select id from main where network_id = new.id
+          ) then
+            raise foreign_key_violation using message = format(
+              'network %s (%s) has a main without a node, or a valve without its main',
+              new.id, (select name from network where id = new.id));
+          end if;
+
+          delete from unchecked_network where id = new.id;
+          return null;
+        end $$;
+
+        create constraint trigger network_is_whole after insert on unchecked_network
+          deferrable initially deferred for each row execute function check_network();
+
+        create function mark_unchecked() returns trigger language plpgsql as $$
+        declare
+          ids bigint[];
+        begin
+          if tg_op = 'UPDATE' then
+            ids := array[old.network_id, new.network_id];
+          elsif tg_op = 'TRUNCATE' then
+            ids := array(select network_id from main union select network_id from valve);
+          else
+            ids := array(select distinct network_id from changed);
+          end if;
+
+          insert into unchecked_network select unnest(ids) on conflict do nothing;
+          return null;
+        end $$
+        """,
+    ),
+    db.step(
+      "watch_nodes",
+      """
+        create trigger watch_deletes after delete on node
+          referencing old table as changed execute function mark_unchecked();
+        create trigger watch_updates after update of network_id, id on node
+          for each row execute function mark_unchecked();
+        create trigger watch_truncates after truncate on node execute function mark_unchecked()
+        """,
+    ),
+    db.step(
+      "watch_mains",
+      """
+        create trigger watch_inserts after insert on main
+          referencing new table as changed execute function mark_unchecked();
+        create trigger watch_deletes after delete on main
+          referencing old table as changed execute function mark_unchecked();
+        create trigger watch_updates after update on main
+          for each row execute function mark_unchecked();
+        create trigger watch_truncates after truncate on main execute function mark_unchecked()
+        """,
+    ),
+    db.step(
+      "watch_valves",
+      """
+        create trigger watch_inserts after insert on valve
+          referencing new table as changed execute function mark_unchecked();
+        create trigger watch_updates after update of network_id, main on valve
+          for each row execute function mark_unchecked()
+        """,
+    ),
+    // The server mustn't start on a network that was broken before those triggers were there.
+    db.step(
+      "check_saved_networks",
+      "set constraints all immediate; insert into unchecked_network select id from network",
+    ),
   ]
 }

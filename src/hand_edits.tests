@@ -27,7 +27,7 @@ fn draw_edit(edit rng: Rng, networks: [Int], fresh: Str) -> sql.Statement {
   network = pick(edit rng, networks)
   node = pick<Str>(edit rng, ["molteno", "a", "b", "spare", "nowhere"])
   main = pick<Str>(edit rng, ["kloof", "orange", "mill", "nowhere"])
-  match rng.below(18) {
+  match rng.below(15) {
     0 => "insert into node values ({network}, {node}, false) on conflict do nothing"
     1 => "delete from node where network_id = {network} and id = {node}"
     2 => "update node set id = {fresh} where network_id = {network} and id = {node}"
@@ -45,11 +45,19 @@ fn draw_edit(edit rng: Rng, networks: [Int], fresh: Str) -> sql.Statement {
     11 => "delete from valve where network_id = {network}"
     12 => "update valve set main = {main} where network_id = {network} and id = 'v3'"
     13 => "update valve set network_id = {network} where id = 'spur-b'"
-    14 => "update node set network_id = {network} where id = 'c'"
-    15 => "truncate node"
-    16 => "truncate main, repair"
-    else => "truncate valve"
+    else => "update node set network_id = {network} where id = 'c'"
   }
+}
+
+// Postgres won't truncate a table whose checks are waiting for the commit, so that comes first.
+fn draw_transaction(edit rng: Rng, networks: [Int]) -> List<sql.Statement> {
+  var edits = List<sql.Statement>()
+  if rng.below(12) == 0 { edits.push("truncate node") }
+  if rng.below(12) == 0 { edits.push("truncate main, repair") }
+  if rng.below(12) == 0 { edits.push("truncate valve") }
+  for n in 0..=rng.below(3) { edits.push(draw_edit(edit rng, networks, "fresh{n}")) }
+
+  edits
 }
 
 fn is_whole(edit tx: Tx) -> Bool {
@@ -85,9 +93,7 @@ pub fn play(seed: u64, transactions: Int) {
   enter_networks()
   networks = db.all<Int>("select id from network order by id")
   for _ in 0..transactions {
-    var edits = List<sql.Statement>()
-    for n in 0..=rng.below(3) { edits.push(draw_edit(edit rng, networks, "fresh{n}")) }
-
+    edits = draw_transaction(edit rng, networks)
     should_commit = would_leave_whole(edits)
     outcomes.add(should_commit)
     if should_commit {

@@ -1,10 +1,11 @@
 // These tests run the real server beside an empty database, on a simulated network and clock.
 import json
 import keys { FakeKeys }
+import sql
 import tasks
 import server/access_test { Customer }
 import server/db { Schema }
-import server/scenarios { TestClient, anonymous, kill, start }
+import server/scenarios { TestClient, anonymous, becomes_true, checkpoint, kill, start }
 import server/test_db
 import ./clients { add_user, admin, admin_token, finish, report_leak, report_valve, set_up_town }
 import ./field_day
@@ -546,6 +547,40 @@ test "a main or a valve can't be left in a network that isn't there" {
         tx.execute("delete from network")
       }) fails _
     }
+  })
+}
+
+// Starts the server on a network from before the rule. Its one main runs from dam to a.
+fn with_old_network(nodes: Sql, scene: fn()) {
+  test_db.run(
+    main,
+    database.Migrations.steps[..15],
+    autostart: false,
+    inserts: [
+      "insert into network (name) values ('town')",
+      "insert into main values (1, 'trunk', 'dam', 'a')",
+      "insert into valve values (1, 'v1', 'trunk', 'dam')",
+      nodes,
+    ],
+    scene,
+  )
+}
+
+test "a whole network from before the rule still opens" {
+  with_old_network("insert into node values (1, 'dam', true), (1, 'a', false)", () => {
+    start([])
+    expect becomes_true(10s, () => anonymous().get("/healthz").end is :status(200))
+    expect report_leak(admin(), "trunk").json_at("closing_list") == `["v1"]`
+  })
+}
+
+test "the server doesn't start on a network that was broken before the rule" {
+  with_old_network("insert into node values (1, 'a', false)", () => {
+    since = checkpoint()
+    start([])
+    expect becomes_true(10s, () => not since.exit_codes().is_empty())
+    expect since.exit_codes() == [2]
+    expect since.was_logged("check_saved_networks was rejected with 23503")
   })
 }
 
