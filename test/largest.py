@@ -6,13 +6,9 @@ import time
 
 sys.dont_write_bytecode = True
 sys.path.insert(0, os.path.join(os.path.dirname(__file__), "lib"))
-from service import grid, running
+from service import full_city, grid, running
 
-city = grid(side=158, customer_count=200_000)
-while len(city["mains"]) < 50_000:
-    twin = f"twin{len(city['mains'])}"
-    city["mains"].append({"id": twin, "from": "j0-0", "to": "j0-1"})
-    city["valves"] += [{"id": f"{twin}.{at}", "main": twin, "at": at} for at in ("j0-0", "j0-1")]
+city = full_city(customer_count=200_000)
 city["junctions"] += [f"spare{n}" for n in range(50_000 - len(city["junctions"]))]
 
 with running() as server:

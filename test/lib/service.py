@@ -81,3 +81,13 @@ def grid(side, customer_count, with_valves=True):
             for n in range(customer_count)
         ],
     }
+
+
+def full_city(customer_count):
+    """A grid with as many mains and valves as a network can have."""
+    city = grid(side=158, customer_count=customer_count)
+    while len(city["mains"]) < 50_000:
+        twin = f"twin{len(city['mains'])}"
+        city["mains"].append({"id": twin, "from": "j0-0", "to": "j0-1"})
+        city["valves"] += [{"id": f"{twin}.{at}", "main": twin, "at": at} for at in ("j0-0", "j0-1")]
+    return city
