@@ -13,6 +13,9 @@ database at http://127.0.0.1:8080:
 To use your own database, set `DATABASE_URL`. `HOST`, `PORT` and `HOSTS` say where it listens and
 what names it answers to. Several copies can share a database.
 
+`ADMIN_TOKEN` signs in as account 1, and changing it doesn't end a token that was issued to that
+account. To end one, call `POST /accounts/1/token` with `ADMIN_TOKEN`, and throw the new token away.
+
 ## Try it
 In another shell with the same `ADMIN_TOKEN`, add an engineer, and enter a network:
 

@@ -32,6 +32,17 @@ test "only an admin hands out tokens, and a new token ends the last one" {
   })
 }
 
+test "a token that was issued to account 1 is ended by issuing another" {
+  with_server(() => {
+    token = admin().post("/accounts/1/token", "").text_at("token")
+    holder = clients.with_token("holder", token)
+    expect holder.get("/networks").status() == 200
+    expect admin().post("/accounts/1/token", "").status() == 201
+    expect holder.get("/networks").status() == 401
+    expect admin().get("/networks").status() == 200
+  })
+}
+
 // ## Networks
 
 test "a network reads back as it was entered, and can be replaced" {
