@@ -3,30 +3,13 @@
 ## Open questions
 SPEC.md is silent on these. Each has the answer that the service gives today.
 
-- **Can a valve be stuck closed, as well as open?** Yes, and the crew has to say which. One that's
-  stuck open widens the shutdown. One that's stuck closed still holds water back, and whoever is
-  behind it stays dry after the repair.
-- **What if no valves can isolate a leak?** The leak is recorded, with the reservoirs that feed it
-  and the stuck valves to mend, and has no closing list. Valves that it had already closed stay
-  closed, since its crew may be in the trench.
 - **Should a shutdown shrink when a stuck valve is mended?** It doesn't, so that no water is let in
   beside a crew at work. To narrow one, report the leak again, close the new list, and then finish
   the first repair.
-- **Who is affected by one repair among several?** Those whom it would leave dry by itself, and
-  those who would have water but for it. Someone who is cut off twice over by combinations of
-  repairs may be on no repair's list, so tankers should be planned from the network's outage.
 - **When is a valve closed?** From the moment that it's listed. Crews don't confirm each valve, so
   the service can't know whether one has been reopened yet. A list to reopen is right when it's
   sent, but a leak that's reported a minute later may need one of those valves. A crew should look
   its repair or the valve up again just before opening it.
-- **Will anything else write to the database?** The service assumes not, and doesn't check a network
-  again as it loads it. If a listed valve's row is deleted by hand, its repair still shows as
-  `enclosed`, with the wrong people affected. Reports of leaks and valves on that network then get
-  500, until an engineer enters it again. A rule in the database would prevent that, but would slow
-  every replacement.
-- **Should a closing list have a largest size?** It has none, and each repair keeps its own copy.
-  With 25,000 valves around one zone, 250 leaks in it work, at 5 to 13 seconds a report. With 400,
-  a change runs out of memory, gets 500 and isn't saved. A limit would refuse such a leak outright.
 
 ## Rules that must always hold
 1. Once I've closed the listed valves, no water can get from any reservoir to my leak.
@@ -53,12 +36,24 @@ SPEC.md is silent on these. Each has the answer that the service gives today.
 - Water flows both ways in any main, and reservoirs never run out. Pressure isn't modeled.
 - A closing list has every valve on the edge of the leak's zone, including those that only lead to
   a dead end, since that water would drain into the trench.
+- A closing list has no largest size, since a real leak must never be refused for that.
+- A valve can be stuck open or stuck closed, and the crew has to say which. One that's stuck open
+  widens the shutdown. One that's stuck closed still holds water back, and whoever is behind it
+  stays dry after the repair.
+- A leak that no valves can isolate is recorded, with the reservoirs that feed it and the stuck
+  valves to mend, and has no closing list. Valves that it had already closed stay closed, since its
+  crew may be in the trench.
+- One repair among several affects those whom it would leave dry by itself, and those who would have
+  water but for it. Someone who is cut off twice over by combinations of repairs may be on no
+  repair's list, so tankers should be planned from the network's outage.
 - Two reports of a leak in one main are two repairs. Finishing a repair twice changes nothing.
 - Replacing a network keeps its repairs, and the conditions of valves that keep their ids. It's
   refused if it leaves out an active repair's main or one of its valves. If two engineers replace
   it, the later one wins.
 - A retry's `also_close` has the same valves as the first reply's, whether gained or moved, apart
   from any that no longer has to be closed.
+- Editing the database by hand is unsupported. The database keeps rule 9 whoever writes to it, but
+  the service doesn't check a network again as it loads it.
 - Every account can read every network.
 - `ADMIN_TOKEN` always signs in as account 1. A token that's issued to that account works beside it,
   and outlasts a change of `ADMIN_TOKEN`.

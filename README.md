@@ -84,8 +84,11 @@ with it. Give a different valve a new id, or report it as `working`.
 
 A network can have 1,000 reservoirs, 50,000 junctions, 50,000 mains, 100,000 valves and 200,000
 customers, in up to 32 MiB of JSON, and 1,000 active repairs. At that size, on four cores, a report
-takes about a second and entering the network takes 4 to 8. Hundreds of repairs that each list tens
-of thousands of valves are too much for it (see NOTES.md).
+takes about a second and entering the network takes 4 to 8.
+
+A closing list has no largest size, and each repair keeps its own copy. With 25,000 valves around
+one zone, 250 leaks in it work, at 5 to 13 seconds a report. With 400, a change runs out of memory,
+gets 500 and isn't saved.
 
 ## What's proved
 The proofs are about the network as its engineer entered it, and src/water.stet says what an open
@@ -155,3 +158,8 @@ On every commit, the database refuses:
 If a network was broken before that last check was added, the server won't start, and says that the
 migration `check_saved_networks` was rejected. Postgres's log names the network. Enter it again with
 the build that you had before, and then start this one.
+
+**Editing the database by hand is unsupported,** and those checks don't catch every bad edit. If a
+listed valve's row is deleted, for example, its repair still shows as `enclosed`, with the wrong
+people affected. Reports of leaks and valves on that network then get 500, until an engineer enters
+it again.
