@@ -3,20 +3,21 @@
 ## Open questions
 SPEC.md is silent on these. Each has the answer that the service gives today.
 
-- **Should a shutdown shrink when a stuck valve is mended?** It doesn't, so that no water is let in
-  beside a crew at work. To narrow one, report the leak again, close the new list, and then finish
-  the first repair.
-- **When is a valve closed?** From the moment that it's listed. Crews don't confirm each valve, so
-  the service can't know whether one has been reopened yet. A list to reopen is right when it's
-  sent, but a leak that's reported a minute later may need one of those valves. A crew should look
-  its repair or the valve up again just before opening it.
+- **Should a crew open a valve if a retry shows `keep_closed` false, but the valve as `closed`?**
+  That happens if someone closed it after the first try. A retry changes nothing, so the valve would
+  be open while it's recorded as `closed`, and a later repair could wrongly be safe to dig. README.md
+  tells crews to send a new request first.
+- **May a replacement leave out a valve that's `closed` or `unknown`, if no repair holds it?** It
+  may, and its position goes with it. So a closed valve that's only given a new id counts as `open`,
+  and those behind it are no longer named.
 
 ## Rules that must always hold
 1. Once I've closed the listed valves, no water can get from any reservoir to my leak.
 2. I'm never told to close a valve that's stuck open, or that a leak can't be isolated when it can.
 3. Finishing one repair never reopens a valve that another active repair needs closed.
 4. Everyone who loses supply is named, even if it takes two shutdowns together to cut them off, and
-   nobody who still has water is.
+   nobody who still has water is. For this, a valve counts as closed from when it's listed or closed
+   until it's `open` and no active repair holds it.
 5. A household that is dry under several shutdowns counts once.
 6. A leak's first closing list leaves no tap dry that another safe choice of valves would spare.
 7. Only engineers change a network, and only crews and engineers report on it.
@@ -24,6 +25,14 @@ SPEC.md is silent on these. Each has the answer that the service gives today.
    to every valve on my list in the place where the network now has it.
 9. I'm never given a closing list or an outage from a network in which a main has lost a node, or a
    valve its main.
+10. When my repair is safe to dig, no water can reach my leak, even if every valve that isn't
+    `closed` is really open.
+11. I'm never told or allowed to open a valve that an active repair holds, and opening everything on
+    `to_open` never lets water reach a repair that's safe to dig.
+12. No valve is forgotten: every working valve that isn't `open` is held by an active repair or is on
+    the outage's `to_open`, and whoever it leaves dry is named.
+13. My repair lets go of a valve only if it's stuck open, or if my leak's nearest valves isolate it
+    without that one and are all `closed`.
 
 ## Other rules
 - An id is 1 to 64 ASCII letters, digits, `-`, `_` or `.`, and begins with a letter or digit. Case
@@ -44,12 +53,20 @@ SPEC.md is silent on these. Each has the answer that the service gives today.
   valves to mend, and has no closing list. Valves that it had already closed stay closed, since its
   crew may be in the trench.
 - One repair among several affects those whom it would leave dry by itself, and those who would have
-  water but for it. Someone who is cut off twice over by combinations of repairs may be on no
-  repair's list, so tankers should be planned from the network's outage.
+  water but for it. For the second, the outage's `to_open` valves count as closed, with or without
+  that repair. Someone who is cut off twice over may be on no repair's list, so tankers should be
+  planned from the network's outage.
 - Two reports of a leak in one main are two repairs. Finishing a repair twice changes nothing.
 - Replacing a network keeps its repairs, and the conditions of valves that keep their ids. It's
-  refused if it leaves out an active repair's main or one of its valves. If two engineers replace
-  it, the later one wins.
+  refused if it leaves out an active repair's main or one of its valves, even one that the repair
+  would then let go of. If two engineers replace it, the later one wins.
+- If a replacement moves a valve, and also narrows the last repair that held it, the valve isn't on
+  `also_close`.
+- A valve that a repair has let go of isn't on its `reopen` or its `to_open` once it's finished.
+  It's on the outage's `to_open`.
+- In data from before positions were kept, a valve that's stuck closed is `closed`, any other that
+  an active repair holds is `unknown`, and the rest are `open`. The upgrade narrows no repair. One
+  whose nearest valves are all stuck closed narrows at its network's next report or replacement.
 - A retry's `also_close` has the same valves as the first reply's, whether gained or moved, apart
   from any that no longer has to be closed.
 - Editing the database by hand is unsupported. The database keeps rule 9 whoever writes to it, but
