@@ -95,7 +95,7 @@ pub fn for_active(repair: Repair, layout: Layout, operations: Operations) -> Adv
       told.affected,
       layout,
       repair.valves,
-      operations.without(repair.id).closed_valves(),
+      operations.without(repair.id).keep_closed(),
     )
   }
 
@@ -104,13 +104,13 @@ pub fn for_active(repair: Repair, layout: Layout, operations: Operations) -> Adv
       told.affected,
       layout,
       repair.valves,
-      operations.without(repair.id).closed_valves(),
+      operations.without(repair.id).keep_closed(),
     ) and told.explains(layout, operations.closable(layout.valves), repair.main)
   }
 
   pipes = Pipework.of(layout)
   valves = in_order(repair.valves)
-  others = operations.without(repair.id).closed_valves()
+  others = operations.without(repair.id).keep_closed()
   affected = supply.affected_by(pipes, layout.customers, repair.valves, others)
   prove if layout.is_valid() { names_affected(affected, layout, repair.valves, others) } by {
     supply.dries_alike(pipes, layout)
@@ -164,16 +164,16 @@ pub fn for_finished(repair: Repair, operations: Operations) -> Advice {
   // Each of its valves is on just one list, apart from any that's stuck open and so can't be
   // turned.
   claim result is :finished(told) and every valve: Text {
-    told.keep_closed.has(valve) == (repair.valves.has(valve) and operations.is_closed(valve))
+    told.keep_closed.has(valve) == (repair.valves.has(valve) and operations.must_stay_closed(valve))
       and told.reopen.has(valve)
         == (repair.valves.has(valve)
-          and not operations.is_closed(valve)
+          and not operations.must_stay_closed(valve)
           and operations.stuck.get(valve) != some(:stuck_open))
   }
 
   :finished(Finished {
     reopen: in_order(operations.may_reopen(repair.valves)),
-    keep_closed: in_order(repair.valves.intersection(operations.closed_valves())),
+    keep_closed: in_order(repair.valves.intersection(operations.keep_closed())),
   })
 }
 
@@ -181,10 +181,10 @@ pub fn for_finished(repair: Repair, operations: Operations) -> Advice {
 // needed, as may be so by the time of a retry.
 pub fn also_close(added: Set<Text>, operations: Operations) -> List<Text> {
   claim every valve: Text {
-    result.has(valve) == (added.has(valve) and operations.is_closed(valve))
+    result.has(valve) == (added.has(valve) and operations.must_stay_closed(valve))
   }
 
-  in_order(added.intersection(operations.closed_valves()))
+  in_order(added.intersection(operations.keep_closed()))
 }
 
 // The ids of the active repairs that no valves can isolate, and so that `also_close` can't help.

@@ -155,7 +155,7 @@ pub fn Operations.valves_moved(self, earlier: [Valve], later: [Valve]) -> Set<Te
 
 pub fn Operations.without(self, id: Int) -> Operations {
   claim every valve: Text {
-    result.is_closed(valve)
+    result.must_stay_closed(valve)
       == (@stuck.get(valve) == some(:stuck_closed)
         or any repair in @active { repair.id != id and repair.valves.has(valve) })
   }
@@ -163,12 +163,12 @@ pub fn Operations.without(self, id: Int) -> Operations {
   Operations { active: @active.filter(repair => repair.id != id), stuck: @stuck }
 }
 
-pub spec fn Operations.is_closed(self, valve: Text) -> Bool {
+pub spec fn Operations.must_stay_closed(self, valve: Text) -> Bool {
   @stuck.get(valve) == some(:stuck_closed) or @active.any(repair => repair.valves.has(valve))
 }
 
-pub fn Operations.closed_valves(self) -> Set<Text> {
-  claim every valve: Text { result.has(valve) == @is_closed(valve) }
+pub fn Operations.keep_closed(self) -> Set<Text> {
+  claim every valve: Text { result.has(valve) == @must_stay_closed(valve) }
 
   var closed = Set<Text>()
   for valve, condition in @stuck {
@@ -194,6 +194,6 @@ pub fn Operations.may_reopen(self, valves: Set<Text>) -> Set<Text> {
         and @active.all(repair => not repair.valves.has(valve)))
   }
 
-  closed = @closed_valves()
+  closed = @keep_closed()
   valves.filter(valve => not closed.has(valve) and @condition(valve) is :working)
 }

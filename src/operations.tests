@@ -31,6 +31,6 @@ test "a valve isn't reopened if it's stuck, or another repair needs it" {
     stuck: Map.of_pairs([("cd-c", Condition.stuck_closed), ("cd-d", :stuck_open)]),
   }
 
-  expect operations.closed_valves().keys().sorted() == ["ab-b", "bc-c", "cd-c"]
+  expect operations.keep_closed().keys().sorted() == ["ab-b", "bc-c", "cd-c"]
   expect operations.may_reopen(Set.of<Text>(["ab-a", "ab-b", "cd-c", "cd-d"])).keys() == ["ab-a"]
 }

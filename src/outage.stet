@@ -43,18 +43,18 @@ pub data Outage is Json { repairs: List<Shutdown>, closed_valves: List<Text>, af
 pub fn Outage.of(layout: Layout, operations: Operations) -> Outage {
   claim result.repairs.size == operations.active.size
   claim every at, shutdown in result.repairs { shutdown.describes(operations.active[at]) }
-  claim advice.lists(result.closed_valves, operations.closed_valves())
+  claim advice.lists(result.closed_valves, operations.keep_closed())
   claim if layout.is_valid() {
     every kind: CustomerKind, id: Text {
       result.affected.names(kind, id) == any customer in layout.customers {
         customer.kind == kind
           and customer.id == id
-          and water.is_dry(layout, operations.closed_valves(), customer)
+          and water.is_dry(layout, operations.keep_closed(), customer)
       }
     }
   }
 
-  (pipes, closed) = (Pipework.of(layout), operations.closed_valves())
+  (pipes, closed) = (Pipework.of(layout), operations.keep_closed())
 
   Outage {
     repairs: operations.active.map(repair => Shutdown.of(repair)),

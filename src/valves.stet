@@ -20,7 +20,7 @@ pub fn add_routes(edit router: http.Router<Text>) {
 data Details is Json { id: Text, main: Text, at: Text, condition: Condition, keep_closed: Bool }
 
 fn details(edit tx: Tx, network: Network, operations: Operations, id: Text) -> Details {
-  claim if succeeds { result.keep_closed == operations.is_closed(id) }
+  claim if succeeds { result.keep_closed == operations.must_stay_closed(id) }
 
   valve = error.found(tx.find<Valve>(network.valves(), id))
   Details {
@@ -28,7 +28,7 @@ fn details(edit tx: Tx, network: Network, operations: Operations, id: Text) -> D
     main: valve.main,
     at: valve.at,
     condition: operations.condition(id),
-    keep_closed: operations.closed_valves().has(id),
+    keep_closed: operations.keep_closed().has(id),
   }
 }
 
