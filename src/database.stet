@@ -239,5 +239,19 @@ pub Migrations is db.Schema {
       "check_saved_networks",
       "set constraints all immediate; insert into unchecked_network select id from network",
     ),
+    // Nobody confirmed the valves that repairs already hold. An older build mustn't start after
+    // this, since its crews would open valves that stay `closed` here.
+    db.step(
+      "add_valve_position",
+      """
+        alter table valve add position text not null default 'open'
+          check (position in ('open', 'closed', 'unknown'));
+        create index turned_valve on valve (network_id) where position <> 'open';
+        set local enable_nestloop = off;
+        update valve set position = 'unknown' where (network_id, id) in (
+          select network_id, unnest(valves) from repair where status <> 'finished');
+        update valve set position = 'closed' where condition = 'stuck_closed'
+        """,
+    ).block_rollback(),
   ]
 }

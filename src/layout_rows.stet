@@ -3,16 +3,22 @@ import sql { Row }
 import server/db { Tx }
 import ./access { Locked, Network }
 import ./layout { Customer, Layout, Main, Name, Valve }
-import ./operations { Condition, Operations }
+import ./operations { Condition, Operations, Position }
 
 data Node is Row { id: Name, is_reservoir: Bool }
-data ValveRow is Row { valve: Valve, condition: Condition }
+data ValveRow is Row { valve: Valve, condition: Condition, position: Position }
 data Part<T> { network_id: Int, part: T }
 
 Part<T: Row> is Row
 
-// A valve that keeps its id keeps its condition.
-pub fn replace(edit tx: Tx, locked: Locked, layout: Layout, operations: Operations) {
+// `earlier` is the valves that the network has had until now.
+pub fn replace(
+  edit tx: Tx,
+  locked: Locked,
+  layout: Layout,
+  operations: Operations,
+  earlier: [Valve],
+) {
   proved require layout.is_valid(), operations.fits(layout)
 
   tx.execute("delete from {locked.customers()}")
@@ -22,11 +28,36 @@ pub fn replace(edit tx: Tx, locked: Locked, layout: Layout, operations: Operatio
 
   nodes = layout.reservoirs.map(id => Node { id, is_reservoir: true })
     + layout.junctions.map(id => Node { id, is_reservoir: false })
-  valves = layout.valves.map(valve => ValveRow { valve, condition: operations.condition(valve.id) })
+  valves = carried_over(operations, earlier, layout.valves)
   _ = tx.insert_all(locked.nodes(), parts_of(locked, nodes))
   _ = tx.insert_all(locked.mains(), parts_of(locked, layout.mains))
   _ = tx.insert_all(locked.valves(), parts_of(locked, valves))
   _ = tx.insert_all(locked.customers(), parts_of(locked, layout.customers))
+}
+
+// A valve that keeps its id keeps its condition and its position. But an id that has moved may now
+// stand for a different valve, which no crew has closed.
+fn carried_over(operations: Operations, earlier: [Valve], later: [Valve]) -> List<ValveRow> {
+  claim result.size == later.size
+  claim every at, row in result {
+    row.valve == later[at]
+      and row.condition == operations.condition(row.valve.id)
+      and match operations.position(row.valve.id) {
+        :closed => row.position == if earlier.has(row.valve) { :closed } else { :unknown }
+        :open => row.position is :open
+        :unknown => row.position is :unknown
+      }
+  }
+
+  were_closed = Set.of(earlier.filter(valve => operations.position(valve.id) is :closed))
+  later.map(valve => {
+    was = operations.position(valve.id)
+    ValveRow {
+      valve,
+      condition: operations.condition(valve.id),
+      position: if was is :closed and not were_closed.has(valve) { :unknown } else { was },
+    }
+  })
 }
 
 fn parts_of<T: Copy + Owned>(locked: Locked, parts: [T]) -> List<Part<T>> {

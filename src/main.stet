@@ -19,7 +19,7 @@ import ./repairs
 import ./valves
 
 // A new layout is checked against the repairs that its own transaction has loaded.
-claim before layout_rows.replace(_, locked, _, operations) inside db.change {
+claim before layout_rows.replace(_, locked, _, operations, _) inside db.change {
   any operations_rows.load(_, network) returned loaded {
     network.id == locked.network.id and identical(loaded, operations)
   }
@@ -30,7 +30,7 @@ claim before operations_rows.widen_repairs(_, locked, layout) inside db.change {
   (any layout_rows.load_without_customers(_, network) returned loaded {
     network.id == locked.network.id and identical(loaded, layout)
   })
-    or any layout_rows.replace(_, target, saved, _) returned _ {
+    or any layout_rows.replace(_, target, saved, _, _) returned _ {
       target.network.id == locked.network.id and identical(saved, layout)
     }
 }

@@ -222,7 +222,7 @@ test "a stuck valve widens every shutdown that relied on it, and later ones too"
     expect stuck.json_at("outage.repairs.0.closing_list") == `["ab-a","bc-c"]`
     expect stuck.json_at("outage.repairs.1.closing_list") == `["ab-a","bc-c"]`
     expect crew.get("/networks/town/valves/ab-b").body
-      == `{"id":"ab-b","main":"ab","at":"b","condition":"stuck_open","keep_closed":false}`
+      == `{"id":"ab-b","main":"ab","at":"b","condition":"stuck_open","position":"open","keep_closed":false}`
 
     expect report_leak(crew, "ab").json_at("closing_list") == `["ab-a","bc-c"]`
     expect report_valve(crew, "nowhere", :stuck_open).status() == 404
@@ -512,6 +512,86 @@ test "a crew that can't isolate its leak is sent to a moved valve that it keeps 
     reply = admin().put("/networks/town", body)
     expect reply.json_at("also_close") == `["v2"]`
     expect reply.json_at("cannot_isolate") == "[{crew.get(repair).int_at("id")}]"
+  })
+}
+
+// ## Positions
+
+// Those of the gardens' three valves.
+fn positions(crew: TestClient, network: Str = "town") -> Text {
+  ["v1", "v2", "v3"]
+    .map(id => crew.get("/networks/{network}/valves/{id}").text_at("position"))
+    .join(" ")
+}
+
+test "a valve is where it stuck, and stays there once it's mended" {
+  with_server(() => {
+    crew = set_up_town(sample.gardens())
+    expect positions(crew) == "open open open"
+    expect report_valve(crew, "v3", :stuck_closed).text_at("valve.position") == "closed"
+    expect report_valve(crew, "v3", :working).text_at("valve.position") == "closed"
+    expect report_valve(crew, "v3", :stuck_open).text_at("valve.position") == "open"
+    expect report_valve(crew, "v3", :working).text_at("valve.position") == "open"
+  })
+}
+
+test "a closed valve that moves becomes unknown, even if it's stuck, and an open one stays open" {
+  with_server(() => {
+    crew = set_up_town(sample.gardens())
+    _ = (report_valve(crew, "v1", :stuck_closed), report_valve(crew, "v2", :stuck_closed))
+    body = gardens_with([("v1", "kloof", "molteno"), ("v2", "mill", "a"), ("v3", "kloof", "a")])
+    expect admin().put("/networks/town", body).status() == 200
+    expect positions(crew) == "closed unknown open"
+
+    expect admin().put("/networks/town", json.encode(sample.gardens())).status() == 200
+    expect positions(crew) == "closed unknown open"
+  })
+}
+
+// Starts the server on two copies of the gardens, as they were saved before valves had positions.
+// In "town", kloof is being repaired and v3 is stuck closed. In "other", the repair has finished.
+fn with_old_gardens(scene: fn()) {
+  test_db.run(
+    main,
+    database.Migrations.steps[..20],
+    inserts: [
+      "insert into network (name) values ('town'), ('other')",
+      """
+        insert into node select id, node, node = 'molteno'
+        from network, unnest(array['molteno', 'a', 'b']) node
+        """,
+      """
+        insert into main select id, mains.* from network,
+          (values ('kloof', 'molteno', 'a'), ('orange', 'molteno', 'b'), ('mill', 'a', 'b')) mains
+        """,
+      """
+        insert into valve select id, valves.* from network,
+          (values ('v1', 'kloof', 'molteno'), ('v2', 'kloof', 'a'), ('v3', 'mill', 'b')) valves
+        """,
+      """
+        insert into customer values
+          (1, '12-kloof', 'household', array['kloof']), (1, 'clinic', 'priority_site', array['mill'])
+        """,
+      "update valve set condition = 'stuck_closed' where network_id = 1 and id = 'v3'",
+      """
+        insert into repair (network_id, main, status, valves, finished_at) values
+          (1, 'kloof', 'enclosed', array['v1', 'v2'], null),
+          (2, 'kloof', 'finished', array['v1', 'v2'], now())
+        """,
+    ],
+    scene,
+  )
+}
+
+test "in old data, a repair's valves are unknown, and one that's stuck closed is closed" {
+  with_old_gardens(() => {
+    expect positions(admin()) == "unknown unknown closed"
+    expect positions(admin(), "other") == "open open open"
+
+    shown = admin().get("/networks/town/outage")
+    expect shown.json_at("closed_valves") == `["v1","v2","v3"]`
+    expect shown.json_at("affected")
+      == `{"household_count":1,"households":["12-kloof"],"tanker_sites":["clinic"]}`
   })
 }
 

@@ -41,7 +41,12 @@ fn enter_network(
   layout: Layout,
 ) -> Noted<NoNote, Entered> {
   claim if succeeds {
-    after layout_rows.replace(_, _, _, _) returned _ { operations_rows.widen_repairs returned _ }
+    after layout_rows.replace(_, _, _, _, _) returned _ { operations_rows.widen_repairs returned _ }
+  }
+
+  // Positions are carried over from the valves that it's about to replace.
+  claim before layout_rows.replace(_, _, _, _, earlier) {
+    last layout_rows.load_valves returned loaded and loaded == earlier
   }
 
   // It asks for just the valves that repairs gained, and those of theirs that it moved.
@@ -49,7 +54,7 @@ fn enter_network(
   claim if succeeds {
     last layout_rows.load_valves returned earlier
       and last operations_rows.widen_repairs returned gained
-      and any layout_rows.replace(_, _, _, operations) returned _ {
+      and any layout_rows.replace(_, _, _, operations, _) returned _ {
         every id: Text {
           result.reply.added.has(id)
             == (gained.has(id) or operations.has_moved(earlier, layout.valves, id))
@@ -63,8 +68,9 @@ fn enter_network(
   (locked, is_new) = access.lock_or_add_network(edit tx, engineer, name)
   operations = operations_rows.load(edit tx, locked.network)
   check_repairs(layout, operations)
-  moved = operations.valves_moved(layout_rows.load_valves(edit tx, locked.network), layout.valves)
-  layout_rows.replace(edit tx, locked, layout, operations)
+  were = layout_rows.load_valves(edit tx, locked.network)
+  moved = operations.valves_moved(were, layout.valves)
+  layout_rows.replace(edit tx, locked, layout, operations, were)
 
   // A new main may bypass the valves of a repair that's under way.
   gained = operations_rows.widen_repairs(edit tx, locked, layout)

@@ -11,6 +11,17 @@ pub type Condition = working | stuck_open | stuck_closed
 pub Condition is Json
 pub Condition is Row
 
+// Where a valve was left, as far as crews have said.
+pub type Position = open | closed | unknown
+pub Position is Json
+pub Position is Row
+
+pub table stuck_at(condition: Condition) -> Position? {
+  :working      => none
+  :stuck_open   => :open
+  :stuck_closed => :closed
+}
+
 pub type Status = enclosed | cannot_isolate | finished
 pub Status is Json
 pub Status is Row
@@ -20,10 +31,12 @@ pub data Repair is Row { id: Int, main: Text, status: Status, valves: Set<Text> 
 
 pub data Operations {
   active: List<Repair>,
-  stuck: Map<Text, Condition>,  // A valve that isn't here is working.
+  stuck: Map<Text, Condition>,     // A valve that isn't here is working.
+  positions: Map<Text, Position>,  // A valve that isn't here is open.
 }
 
 pub fn Operations.condition(self, valve: Text) -> Condition { @stuck.get(valve) else :working }
+pub fn Operations.position(self, valve: Text) -> Position { @positions.get(valve) else :open }
 
 // The valves that can hold water back. One that's stuck closed does.
 pub fn Operations.closable(self, valves: [Valve]) -> Set<Text> {
@@ -160,7 +173,11 @@ pub fn Operations.without(self, id: Int) -> Operations {
         or any repair in @active { repair.id != id and repair.valves.has(valve) })
   }
 
-  Operations { active: @active.filter(repair => repair.id != id), stuck: @stuck }
+  Operations {
+    active: @active.filter(repair => repair.id != id),
+    stuck: @stuck,
+    positions: @positions,
+  }
 }
 
 pub spec fn Operations.must_stay_closed(self, valve: Text) -> Bool {

@@ -5,7 +5,9 @@ fn repair_of(main: Text, valves: List<Text> = []) -> Repair {
 }
 
 fn widen(repair: Repair, stuck: List<(Text, Condition)>) -> Repair {
-  Operations { active: [repair], stuck: Map.of_pairs(stuck) }.widened(sample.ring())[0]
+  Operations { active: [repair], stuck: Map.of_pairs(stuck), positions: Map() }.widened(
+    sample.ring()
+  )[0]
 }
 
 test "a list drops a valve that's stuck open, and doesn't shrink when that's mended" {
@@ -29,6 +31,7 @@ test "a valve isn't reopened if it's stuck, or another repair needs it" {
   operations = Operations {
     active: [repair_of("bc", ["ab-b", "bc-c"])],
     stuck: Map.of_pairs([("cd-c", Condition.stuck_closed), ("cd-d", :stuck_open)]),
+    positions: Map(),
   }
 
   expect operations.keep_closed().keys().sorted() == ["ab-b", "bc-c", "cd-c"]

@@ -8,7 +8,7 @@ import ./access { Crew, Network }
 import ./advice
 import ./layout { Name, Valve }
 import ./layout_rows
-import ./operations { Condition, Operations }
+import ./operations { Condition, Operations, Position, stuck_at }
 import ./operations_rows
 import ./outage { Outage }
 
@@ -17,7 +17,14 @@ pub fn add_routes(edit router: http.Router<Text>) {
   router.change_then("PUT /networks/:name/valves/:id", report_condition, show_reported)
 }
 
-data Details is Json { id: Text, main: Text, at: Text, condition: Condition, keep_closed: Bool }
+data Details is Json {
+  id: Text,
+  main: Text,
+  at: Text,
+  condition: Condition,
+  position: Position,
+  keep_closed: Bool,
+}
 
 fn details(edit tx: Tx, network: Network, operations: Operations, id: Text) -> Details {
   claim if succeeds { result.keep_closed == operations.must_stay_closed(id) }
@@ -28,6 +35,7 @@ fn details(edit tx: Tx, network: Network, operations: Operations, id: Text) -> D
     main: valve.main,
     at: valve.at,
     condition: operations.condition(id),
+    position: operations.position(id),
     keep_closed: operations.keep_closed().has(id),
   }
 }
@@ -56,7 +64,11 @@ fn report_condition(
   }
 
   locked = access.lock_network(edit tx, crew, name)
-  tx.must_change("update {locked.valves()} set condition = {report.condition} where id = {id}")
+  tx.must_change("""
+    update {locked.valves()}
+    set condition = {report.condition}, position = coalesce({stuck_at(report.condition)}, position)
+    where id = {id}
+    """)
   layout = layout_rows.load_without_customers(edit tx, locked.network)
   added = operations_rows.widen_repairs(edit tx, locked, layout)
   Noted { note: (), reply: Reported { network: name, valve: id, added } }
