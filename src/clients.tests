@@ -3,7 +3,7 @@ import json
 import server/scenarios { Reply, TestClient, as_user }
 import ./access { Role }
 import ./layout { Layout }
-import ./operations { Condition }
+import ./operations { Condition, Position }
 import ./sample
 
 pub const admin_token: Str = "the admin's token for tests"
@@ -39,4 +39,19 @@ pub fn report_valve(crew: TestClient, valve: Str, condition: Condition) -> Reply
     "/networks/town/valves/{valve}",
     json.object().text("condition", condition.name).finish(),
   )
+}
+
+pub fn turn(crew: TestClient, valve: Str, position: Position) -> Reply {
+  crew.put(
+    "/networks/town/valves/{valve}/position",
+    json.object().text("position", position.name).finish(),
+  )
+}
+
+pub fn close(crew: TestClient, valves: [Str]) {
+  for valve in valves { expect turn(crew, valve, :closed).status() == 200 }
+}
+
+pub fn is_conflict(reply: Reply, code: Str) -> Bool {
+  reply.status() == 409 and reply.text_at("code") == code
 }

@@ -39,7 +39,12 @@ claim before operations_rows.widen_repairs(_, locked, layout) inside db.change {
 claim never uses access.Locked.nodes except [networks.enter_network]
 claim never uses access.Locked.mains except [networks.enter_network]
 claim never uses access.Locked.customers except [networks.enter_network]
-claim never uses access.Locked.valves except [networks.enter_network, valves.report_condition]
+
+claim never uses access.Locked.valves except [
+  networks.enter_network,
+  valves.report_condition,
+  valves.report_position,
+]
 
 fn add_routes(edit router: http.Router<Text>) {
   accounts.add_routes(edit router)

@@ -7,7 +7,10 @@ import server/access_test { Customer }
 import server/db { Schema }
 import server/scenarios { TestClient, anonymous, becomes_true, checkpoint, kill, start }
 import server/test_db
-import ./clients { add_user, admin, admin_token, finish, report_leak, report_valve, set_up_town }
+import ./clients {
+  add_user, admin, admin_token, close, finish, is_conflict, report_leak, report_valve, set_up_town,
+  turn,
+}
 import ./field_day
 import ./hand_edits
 import ./layout
@@ -535,6 +538,56 @@ test "a valve is where it stuck, and stays there once it's mended" {
   })
 }
 
+test "a crew may turn a valve that nobody listed, unless it's stuck the other way" {
+  with_server(() => {
+    crew = set_up_town(sample.gardens())
+    closed = turn(crew, "v3", :closed)
+    expect closed.status() == 200 and positions(crew) == "open open closed"
+    expect closed.json_at("valve") == crew.get("/networks/town/valves/v3").body
+    expect closed.json_at("outage") == crew.get("/networks/town/outage").body
+    expect turn(crew, "v3", :open).text_at("valve.position") == "open"
+
+    _ = (report_valve(crew, "v2", :stuck_open), report_valve(crew, "v3", :stuck_closed))
+    expect is_conflict(turn(crew, "v2", :closed), "stuck")
+    expect is_conflict(turn(crew, "v3", :open), "stuck")
+    expect turn(crew, "v2", :open).status() == 200 and turn(crew, "v3", :closed).status() == 200
+    expect positions(crew) == "open open closed"
+  })
+}
+
+test "a valve that a repair holds can't be opened, whatever its position or its condition" {
+  with_server(() => {
+    (crew, _) = set_up_kloof_leak()
+    expect is_conflict(turn(crew, "v1", :open), "in_use")
+    close(crew, ["v1"])
+    expect is_conflict(turn(crew, "v1", :open), "in_use")
+    _ = report_valve(crew, "v1", :stuck_closed)
+    expect is_conflict(turn(crew, "v1", :open), "in_use")
+    expect positions(crew) == "closed open open"
+  })
+}
+
+test "a position has to come from a crew, be open or closed, and be of a valve in the network" {
+  with_server(() => {
+    crew = set_up_town(sample.gardens())
+    expect turn(add_user("planner", :planner), "v3", :closed).status() == 403
+    expect turn(crew, "nowhere", :closed).status() == 404
+    expect turn(crew, "v3", :unknown).status() == 400
+    expect crew.put("/networks/town/valves/v3/position", `{}`).status() == 400
+    expect crew.put("/networks/other/valves/v3/position", `{"position":"closed"}`).status() == 404
+    expect positions(crew) == "open open open"
+  })
+}
+
+test "a late retry doesn't close a valve that has since been opened" {
+  with_server(() => {
+    crew = set_up_town(sample.gardens())
+    retrying = crew.with_header("idempotency-key", "k")
+    _ = (turn(retrying, "v1", :closed), turn(crew, "v1", :open))
+    expect turn(retrying, "v1", :closed).text_at("valve.position") == "open"
+  })
+}
+
 test "a closed valve that moves becomes unknown, even if it's stuck, and an open one stays open" {
   with_server(() => {
     crew = set_up_town(sample.gardens())
@@ -685,6 +738,7 @@ test "work on one network leaves another alone, though their ids are the same" {
 
     expect admin().put("/networks/other", json.encode(sample.ring())).status() == 201
     expect crew.put("/networks/other/valves/ab-b", `{"condition":"stuck_open"}`).status() == 200
+    expect crew.put("/networks/other/valves/da-a/position", `{"position":"closed"}`).status() == 200
     leak = crew.post("/networks/other/repairs", `{"main":"ab"}`)
     expect crew.post("/networks/other/repairs/{id}/finish", "").status() == 404
     expect crew.get("/networks/town/outage").body == before
@@ -711,6 +765,7 @@ fn set_up_roles(name: Str) -> Customer {
 
   id = report_leak(crew, "ab").int_at("id")
   _ = (report_leak(crew, "spur"), report_valve(crew, "ab-b", :stuck_open), finish(crew, id))
+  close(crew, ["spur-c"])
   for path in ["", "/outage", "/repairs", "/repairs/{id}", "/valves/ab-b"] {
     expect planner.get("/networks/town{path}").status() == 200
   }

@@ -1,4 +1,4 @@
-// The routes by which crews report a valve as stuck or mended, and anyone looks one up.
+// The routes by which crews report a valve as turned, stuck or mended, and anyone looks one up.
 import error
 import json { Json }
 import server/db { NoNote, Tx }
@@ -15,6 +15,7 @@ import ./outage { Outage }
 pub fn add_routes(edit router: http.Router<Text>) {
   router.query("GET /networks/:name/valves/:id", show_valve)
   router.change_then("PUT /networks/:name/valves/:id", report_condition, show_reported)
+  router.change_then("PUT /networks/:name/valves/:id/position", report_position, show_turned)
 }
 
 data Details is Json {
@@ -87,4 +88,60 @@ fn show_reported(crew: Crew, edit tx: Tx, reported: Reported) -> Outcome? {
     also_close: advice.also_close(reported.added, operations),
     outage: Outage.of(layout, operations),
   }
+}
+
+// A crew knows where it has left a valve, so it can't send `unknown`.
+table Turn | position: Position {
+  open     | :open
+  closed   | :closed
+}
+
+data PositionReport is Json { position: Turn }
+data ValveKey is Json { network: Text, valve: Text }
+
+fn report_position(
+  crew: Crew,
+  edit tx: Tx,
+  name: Name,
+  id: Name,
+  report: PositionReport,
+) -> Noted<NoNote, ValveKey> {
+  claim before access.Locked.valves(_) {
+    last operations_rows.load returned loaded
+      and any check_turn(operations, valve, turn) returned _ {
+        identical(operations, loaded) and valve == id and turn == report.position
+      }
+  }
+
+  locked = access.lock_network(edit tx, crew, name)
+  check_turn(operations_rows.load(edit tx, locked.network), id, report.position)
+  tx.must_change(
+    "update {locked.valves()} set position = {report.position.position} where id = {id}"
+  )
+  Noted { note: (), reply: ValveKey { network: name, valve: id } }
+}
+
+fn check_turn(operations: Operations, id: Text, turn: Turn) {
+  claim succeeds == match turn {
+    :open => not operations.must_stay_closed(id)
+    :closed => operations.stuck.get(id) != some(:stuck_open)
+  }
+
+  if turn is :open
+      and operations.active.first_where(repair => repair.valves.has(id)) is some(holder) {
+    fail error.conflict("repair {holder.id} needs that valve closed", code: "in_use")
+  }
+
+  if stuck_at(operations.condition(id)) is some(position) and position != turn.position {
+    fail error.conflict("that valve is stuck, so report it as working first", code: "stuck")
+  }
+}
+
+data Turned is Json { valve: Details, outage: Outage }
+
+// Turning a valve adds none to any list, so there's nothing to `also_close`.
+fn show_turned(crew: Crew, edit tx: Tx, key: ValveKey) -> Turned? {
+  reported = Reported { network: key.network, valve: key.valve, added: Set() }
+  Outcome { valve, outage, .. } = try show_reported(crew, edit tx, reported)
+  Turned { valve, outage }
 }
