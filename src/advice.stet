@@ -19,6 +19,7 @@ pub data CannotIsolate {
 
 pub data Finished {
   reopen: List<Text>,
+  to_open: List<Text>,      // those of `reopen` that aren't open yet
   keep_closed: List<Text>,  // those that an active repair needs, or that are stuck closed
 }
 
@@ -91,26 +92,17 @@ pub fn for_active(repair: Repair, layout: Layout, operations: Operations) -> Adv
   }
 
   claim if layout.is_valid() and result is :enclosed(told) {
-    names_affected(
-      told.affected,
-      layout,
-      repair.valves,
-      operations.without(repair.id).keep_closed(),
-    )
+    names_affected(told.affected, layout, repair.valves, operations.closed_without(repair.id))
   }
 
   claim if layout.is_valid() and result is :cannot_isolate(told) {
-    names_affected(
-      told.affected,
-      layout,
-      repair.valves,
-      operations.without(repair.id).keep_closed(),
-    ) and told.explains(layout, operations.closable(layout.valves), repair.main)
+    names_affected(told.affected, layout, repair.valves, operations.closed_without(repair.id))
+      and told.explains(layout, operations.closable(layout.valves), repair.main)
   }
 
   pipes = Pipework.of(layout)
   valves = in_order(repair.valves)
-  others = operations.without(repair.id).keep_closed()
+  others = operations.closed_without(repair.id)
   affected = supply.affected_by(pipes, layout.customers, repair.valves, others)
   prove if layout.is_valid() { names_affected(affected, layout, repair.valves, others) } by {
     supply.dries_alike(pipes, layout)
@@ -171,8 +163,14 @@ pub fn for_finished(repair: Repair, operations: Operations) -> Advice {
           and operations.stuck.get(valve) != some(:stuck_open))
   }
 
+  claim result is :finished(told) and every valve: Text {
+    told.to_open.has(valve) == (told.reopen.has(valve) and operations.is_to_open(valve))
+  }
+
+  reopen = operations.may_reopen(repair.valves)
   :finished(Finished {
-    reopen: in_order(operations.may_reopen(repair.valves)),
+    reopen: in_order(reopen),
+    to_open: in_order(reopen.intersection(operations.to_open())),
     keep_closed: in_order(repair.valves.intersection(operations.keep_closed())),
   })
 }

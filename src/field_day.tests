@@ -1,11 +1,11 @@
-// Crews work on a random town, and turn its valves just as the server tells them to. After each
-// step, the town's water is compared with what the server says of it.
+// Crews work on a random town, and turn its valves, both as the server tells them to and on a
+// whim. After each step, the town's water is compared with what the server says of it.
 import json { Json }
 import random
 import server/scenarios { Reply, TestClient, kill, start }
-import ./clients { add_user, admin, finish, report_leak, report_valve }
+import ./clients { add_user, admin, finish, is_conflict, report_leak, report_valve, turn }
 import ./model { Town }
-import ./operations { Condition }
+import ./operations { Condition, Position }
 import ./random_towns
 
 data Job { id: Int, main: Int, valves: Set<Text> }
@@ -17,8 +17,10 @@ type Day {
   town: Town,
   jobs: List<Job> = [],
   also_close: Set<Text> = Set(),  // what the latest step asked for
-  moved: Set<Text> = Set(),       // by the latest step
-  closed: Set<Text> = Set(),      // as the valves really are
+  moved: Set<Text> = Set(),  // by the latest step
+  closed: Set<Text> = Set(),  // as the valves would be, if crews did just as they're told at once
+  shut: Set<Text> = Set(),  // those that are known to be closed
+  unsure: Set<Text> = Set(),  // those that may be open or closed
   stuck_open: Set<Text> = Set(),
   stuck_closed: Set<Text> = Set(),
 }
@@ -30,11 +32,14 @@ pub fn play(seed: u64, steps: Int) {
 
   var day = Day { rng, crew: add_user("crew", :crew), town }
   for _ in 0..steps {
-    match day.rng.below(16) {
+    match day.rng.below(23) {
       0..=3 => day.find_leak()
       4..=6 => day.finish_job()
       7..=9 => day.try_valve()
       10..=14 => day.replace_town()
+      15..=17 => day.turn_any_valve()
+      18..=20 => day.close_a_list()
+      21 => day.give_water_back()
       else => {
         kill()
         start([])
@@ -84,6 +89,7 @@ fn Day.finish_job(edit self) {
   reopen = names(reply, "reopen")
   expect reopen == done.valves.difference(@needed())
   expect @jobs.all(job => not job.valves.has_any(reopen)) and not reopen.has_any(@stuck_closed)
+  expect names(reply, "to_open") == reopen.intersection(@to_open())
   @closed.remove_all(reopen)
 }
 
@@ -98,8 +104,16 @@ fn Day.try_valve(edit self) {
   @stuck_open.swap_remove(valve)
   @stuck_closed.swap_remove(valve)
   @closed.swap_remove(valve)
-  if condition is :stuck_open { @stuck_open.add(valve) }
-  if condition is :stuck_closed { @stuck_closed.add(valve) }
+  if condition is :stuck_open {
+    @stuck_open.add(valve)
+    @leave(valve, :open)
+  }
+
+  if condition is :stuck_closed {
+    @stuck_closed.add(valve)
+    @leave(valve, :closed)
+  }
+
   if condition is :stuck_closed or reply.json_at("valve.keep_closed") == "true" {
     @closed.add(valve)
   }
@@ -111,6 +125,48 @@ fn Day.try_valve(edit self) {
   )
   expect reply.json_at("outage") == @crew.get("/networks/town/outage").body
   expect reply.json_at("valve") == @crew.get("/networks/town/valves/{valve}").body
+}
+
+fn Day.leave(edit self, valve: Text, position: Position) {
+  @unsure.swap_remove(valve)
+  @shut.swap_remove(valve)
+  if position is :closed { @shut.add(valve) }
+}
+
+fn Day.turn_valve(edit self, valve: Text, position: Position) {
+  reply = turn(@crew, valve, position)
+  if position is :open and @jobs.any(job => job.valves.has(valve)) {
+    expect is_conflict(reply, "in_use")
+  } else if (position is :open and @stuck_closed.has(valve))
+      or (position is :closed and @stuck_open.has(valve)) {
+    expect is_conflict(reply, "stuck")
+  } else {
+    expect reply.status() == 200 and reply.text_at("valve.position") == position.name
+    @leave(valve, position)
+  }
+}
+
+fn Day.turn_any_valve(edit self) {
+  valves = @town.valves()
+  if valves.is_empty() { return }
+  valve = valves[@rng.below(valves.size)]
+  position = [Position.open, :closed][@rng.below(2)]
+  @turn_valve(valve, position)
+}
+
+fn Day.close_a_list(edit self) {
+  if @jobs.is_empty() { return }
+  at = @rng.below(@jobs.size)
+  for valve in @jobs[at].valves.difference(@shut) {
+    @turn_valve(valve, :closed)
+    @check_jobs()
+  }
+}
+
+fn Day.give_water_back(edit self) {
+  for valve in names(@crew.get("/networks/town/outage"), "to_open") { @turn_valve(valve, :open) }
+
+  expect @needed().has_all(@shut.union(@unsure))
 }
 
 // The reply to a change is enough to act on: once its valves are closed, water reaches just the
@@ -139,6 +195,8 @@ fn Day.replace_town(edit self) {
     expect reply.status() == 200
     @moved = town.valves_moved_since(@town)
     @closed.remove_all(@moved.difference(@stuck_closed))
+    @unsure = @unsure.union(@shut.intersection(@moved)).intersection(valves)
+    @shut = @shut.difference(@moved).intersection(valves)
     @town = town
     @stuck_open.retain_all(valves)
     @stuck_closed.retain_all(valves)
@@ -175,8 +233,8 @@ fn Day.check_jobs(edit self) {
   @moved.clear()
 
   for at, job in @jobs {
-    but_for_it =
-      @town.dry_customers(@closed).difference(@town.dry_customers(@needed(except: job.id)))
+    dry_anyway = @town.dry_customers(@needed(except: job.id).union(@to_open()))
+    but_for_it = @town.dry_customers(@closed.union(@to_open())).difference(dry_anyway)
     expect named_customers(replies[at]) == @town.dry_customers(job.valves).union(but_for_it)
   }
 }
@@ -191,6 +249,8 @@ fn Day.needed(self, except: Int? = none) -> Set<Text> {
   needed
 }
 
+fn Day.to_open(self) -> Set<Text> { @shut.union(@unsure).difference(@needed()) }
+
 fn Day.check_outage(self) {
   outage = @crew.get("/networks/town/outage")
   expect outage.int_at("repairs.size") == @jobs.size
@@ -203,6 +263,8 @@ fn Day.check_outage(self) {
     }
   }
 
-  expect names(outage, "closed_valves") == @closed and @closed == @needed()
-  expect named_customers(outage) == @town.dry_customers(@closed)
+  may_be_closed = @closed.union(@shut).union(@unsure)
+  expect names(outage, "closed_valves") == may_be_closed and @closed == @needed()
+  expect names(outage, "to_open") == @to_open()
+  expect named_customers(outage) == @town.dry_customers(may_be_closed)
 }

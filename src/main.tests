@@ -259,7 +259,7 @@ test "a repeated report doesn't ask for a valve that has since stuck open" {
   })
 }
 
-test "those behind a valve that's stuck closed stay dry until it's mended" {
+test "those behind a valve that's stuck closed stay dry until it's mended and opened" {
   with_server(() => {
     crew = set_up_town()
     id = report_leak(crew, "spur").int_at("id")
@@ -269,7 +269,8 @@ test "those behind a valve that's stuck closed stay dry until it's mended" {
 
     mended = report_valve(crew, "spur-c", :working)
     expect mended.json_at("valve.keep_closed") == "false"
-    expect mended.json_at("outage.affected.tanker_sites") == "[]"
+    expect mended.json_at("outage.affected.tanker_sites") == `["clinic"]`
+    expect turn(crew, "spur-c", :open).json_at("outage.affected.tanker_sites") == "[]"
   })
 }
 
@@ -642,9 +643,56 @@ test "in old data, a repair's valves are unknown, and one that's stuck closed is
     expect positions(admin(), "other") == "open open open"
 
     shown = admin().get("/networks/town/outage")
-    expect shown.json_at("closed_valves") == `["v1","v2","v3"]`
+    expect shown.json_at("closed_valves") == `["v1","v2","v3"]` and shown.json_at("to_open") == "[]"
     expect shown.json_at("affected")
       == `{"household_count":1,"households":["12-kloof"],"tanker_sites":["clinic"]}`
+  })
+}
+
+// ## Giving water back
+
+test "people stay on the outage after a repair, until its valves are opened" {
+  with_server(() => {
+    (crew, repair) = set_up_kloof_leak()
+    close(crew, ["v1", "v2"])
+    done = crew.post("{repair}/finish", "")
+    expect done.json_at("reopen") == `["v1","v2"]` and done.json_at("to_open") == `["v1","v2"]`
+
+    left = crew.get("/networks/town/outage")
+    expect left.json_at("repairs") == "[]" and left.json_at("affected.households") == `["12-kloof"]`
+    expect left.json_at("closed_valves") == `["v1","v2"]`
+      and left.json_at("to_open") == `["v1","v2"]`
+
+    opened = turn(crew, "v2", :open)
+    expect opened.json_at("outage.affected")
+      == `{"household_count":0,"households":[],"tanker_sites":[]}`
+    expect opened.json_at("outage.to_open") == `["v1"]`
+    expect crew.get(repair).json_at("to_open") == `["v1"]`
+    expect crew.get(repair).json_at("reopen") == `["v1","v2"]`
+  })
+}
+
+test "a mended valve is to be opened, and until then a new leak cuts off more people" {
+  with_server(() => {
+    crew = set_up_town(sample.gardens())
+    stuck = report_valve(crew, "v3", :stuck_closed)
+    expect stuck.text_at("valve.position") == "closed" and stuck.json_at("outage.to_open") == "[]"
+    expect is_conflict(turn(crew, "v3", :open), "stuck")
+
+    mended = report_valve(crew, "v3", :working)
+    expect mended.text_at("valve.position") == "closed"
+    expect mended.json_at("valve.keep_closed") == "false"
+    expect mended.json_at("outage.closed_valves") == `["v3"]`
+    expect mended.json_at("outage.to_open") == `["v3"]`
+
+    leak = report_leak(crew, "kloof")
+    expect leak.json_at("closing_list") == `["v1","v2"]`
+    expect leak.json_at("affected")
+      == `{"household_count":1,"households":["12-kloof"],"tanker_sites":["clinic"]}`
+
+    close(crew, ["v1", "v2"])
+    expect crew.get("/networks/town/repairs/{leak.int_at("id")}").json_at("affected")
+      == leak.json_at("affected")
   })
 }
 
@@ -751,7 +799,7 @@ test "work on one network leaves another alone, though their ids are the same" {
 
 test "crews who do as they're told keep every leak isolated, and the outage is as reported" {
   set_time_limit(5m)
-  with_server(() => field_day.play(u64(each(0..40)), steps: 35))
+  with_server(() => field_day.play(u64(each(0..40)), steps: 50))
 }
 
 // ## Roles

@@ -1,6 +1,6 @@
 // What crews have reported of one network, and so which of its valves are closed. Each repair has
-// its own list, which encloses its leak whatever other repairs do. A valve is closed as long as any
-// active repair lists it.
+// its own list, which encloses its leak whatever other repairs do. A valve counts as closed as long
+// as any active repair holds it, and after that until it's open.
 import json { Json }
 import sql { Row }
 import ./isolation
@@ -166,7 +166,7 @@ pub fn Operations.valves_moved(self, earlier: [Valve], later: [Valve]) -> Set<Te
   Set.of(later.filter(valve => held.has(valve.id) and not were.has(valve)).map(valve => valve.id))
 }
 
-pub fn Operations.without(self, id: Int) -> Operations {
+fn Operations.without(self, id: Int) -> Operations {
   claim every valve: Text {
     result.must_stay_closed(valve)
       == (@stuck.get(valve) == some(:stuck_closed)
@@ -195,6 +195,46 @@ pub fn Operations.keep_closed(self) -> Set<Text> {
   for repair in @active { closed.add_all(repair.valves) }
 
   closed
+}
+
+pub spec fn Operations.is_to_open(self, valve: Text) -> Bool {
+  @condition(valve) is :working
+    and @position(valve) != :open
+    and every repair in @active { not repair.valves.has(valve) }
+}
+
+pub fn Operations.to_open(self) -> Set<Text> {
+  claim every valve: Text { result.has(valve) == @is_to_open(valve) }
+
+  @may_reopen(@not_open())
+}
+
+// The valves that may be keeping water from anyone, or soon will.
+pub fn Operations.closed_valves(self) -> Set<Text> {
+  claim every valve: Text {
+    result.has(valve) == (@must_stay_closed(valve) or @position(valve) != :open)
+  }
+
+  @keep_closed().union(@not_open())
+}
+
+fn Operations.not_open(self) -> Set<Text> {
+  claim every valve: Text { result.has(valve) == (@position(valve) != :open) }
+
+  Set.of(@positions.keys().filter(valve => @position(valve) != :open))
+}
+
+// The valves that would count as closed without that repair. Its own don't, wherever they are now,
+// unless they have another reason to stay closed.
+pub fn Operations.closed_without(self, id: Int) -> Set<Text> {
+  claim every valve: Text {
+    result.has(valve)
+      == (@stuck.get(valve) == some(:stuck_closed)
+        or @is_to_open(valve)
+        or any repair in @active { repair.id != id and repair.valves.has(valve) })
+  }
+
+  @without(id).keep_closed().union(@to_open())
 }
 
 // Returns those of a finished repair's valves that its crew may open now.

@@ -38,27 +38,44 @@ fn Shutdown.of(repair: Repair) -> Shutdown {
   }
 }
 
-pub data Outage is Json { repairs: List<Shutdown>, closed_valves: List<Text>, affected: Affected }
+pub data Outage is Json {
+  repairs: List<Shutdown>,
+  closed_valves: List<Text>,
+  to_open: List<Text>,
+  affected: Affected,
+}
 
 pub fn Outage.of(layout: Layout, operations: Operations) -> Outage {
   claim result.repairs.size == operations.active.size
   claim every at, shutdown in result.repairs { shutdown.describes(operations.active[at]) }
-  claim advice.lists(result.closed_valves, operations.keep_closed())
+  claim advice.lists(result.closed_valves, operations.closed_valves())
+  claim advice.lists(result.to_open, operations.to_open())
+
+  // No valve is forgotten, and none that a repair holds is offered.
+  claim every valve: Text {
+    if operations.condition(valve) is :working and operations.position(valve) != :open {
+      result.closed_valves.has(valve)
+        and result.to_open.has(valve)
+          != any repair in operations.active { repair.valves.has(valve) }
+    }
+  }
+
   claim if layout.is_valid() {
     every kind: CustomerKind, id: Text {
       result.affected.names(kind, id) == any customer in layout.customers {
         customer.kind == kind
           and customer.id == id
-          and water.is_dry(layout, operations.keep_closed(), customer)
+          and water.is_dry(layout, operations.closed_valves(), customer)
       }
     }
   }
 
-  (pipes, closed) = (Pipework.of(layout), operations.keep_closed())
+  (pipes, closed) = (Pipework.of(layout), operations.closed_valves())
 
   Outage {
     repairs: operations.active.map(repair => Shutdown.of(repair)),
     closed_valves: advice.in_order(closed),
+    to_open: advice.in_order(operations.to_open()),
     affected: supply.dry_customers(pipes, layout.customers, closed),
   }
 }
