@@ -7,13 +7,20 @@ import ./pipework { Pipework }
 import ./supply { Affected }
 import ./water { Place }
 
-pub data Enclosed { closing_list: List<Text>, affected: Affected }
+pub data Enclosed {
+  closing_list: List<Text>,
+  to_close: List<Text>,
+  safe_to_dig: Bool,
+  affected: Affected,
+}
 
 pub data CannotIsolate {
   fed_by: List<Text>,  // the reservoirs that can't be shut off from the leak
   // those that it reaches and that are stuck open, which may be worth mending
   stuck_valves: List<Text>,
   keep_closed: List<Text>,  // what it closed while it could still be isolated
+  to_close: List<Text>,
+  safe_to_dig: Bool,
   affected: Affected,
 }
 
@@ -80,6 +87,15 @@ pub fn for_active(repair: Repair, layout: Layout, operations: Operations) -> Adv
     :finished(_) => false
   }
 
+  claim match result {
+    :enclosed(Enclosed { to_close, safe_to_dig, .. })
+      | :cannot_isolate(CannotIsolate { to_close, safe_to_dig, .. }) => lists(
+        to_close,
+        operations.to_close(repair),
+      ) and safe_to_dig == operations.is_safe_to_dig(repair)
+    :finished(_) => false
+  }
+
   // A crew that has closed what it's told to is safe, whatever happens to the other valves.
   claim every closed: Set<Text> {
     if repair.is_sound(layout, operations.closable(layout.valves))
@@ -108,8 +124,10 @@ pub fn for_active(repair: Repair, layout: Layout, operations: Operations) -> Adv
     supply.dries_alike(pipes, layout)
   }
 
+  to_close = in_order(operations.to_close(repair))
+  safe_to_dig = operations.is_safe_to_dig(repair)
   if repair.status is :enclosed {
-    return :enclosed(Enclosed { closing_list: valves, affected })
+    return :enclosed(Enclosed { closing_list: valves, to_close, safe_to_dig, affected })
   }
 
   closable = operations.closable(layout.valves)
@@ -124,6 +142,8 @@ pub fn for_active(repair: Repair, layout: Layout, operations: Operations) -> Adv
     fed_by: reservoirs_in(zone, layout),
     stuck_valves: stuck_valves_in(zone, layout, closable),
     keep_closed: valves,
+    to_close,
+    safe_to_dig,
     affected,
   })
 }
@@ -202,6 +222,36 @@ pub fn cannot_isolate(operations: Operations) -> List<Int> {
   }
 
   operations.active.filter(repair => repair.status != :enclosed).map(repair => repair.id)
+}
+
+pub fn unsafe(operations: Operations) -> List<Int> {
+  claim every id: Int {
+    result.has(id) == any repair in operations.active {
+      repair.id == id and not operations.is_safe_to_dig(repair)
+    }
+  }
+
+  operations.active.filter(repair => not operations.is_safe_to_dig(repair)).map(repair => repair.id)
+}
+
+// Opening any or all of `to_open` lets no water reach a repair that's safe to dig.
+pub proof fn to_open_is_harmless(
+  operations: Operations,
+  layout: Layout,
+  closable: Set<Text>,
+  left_closed: Set<Text>,
+) {
+  require every valve, position in operations.positions {
+    if position is :closed { left_closed.has(valve) or operations.is_to_open(valve) }
+  }
+
+  claim every repair in operations.active {
+    if repair.is_sound(layout, closable) and operations.is_safe_to_dig(repair) {
+      not water.is_fed(layout, left_closed, :main(repair.main))
+    }
+  } by {
+    water.stays_fed(layout, left_closed, repair.valves)
+  }
 }
 
 // Crews that had closed their lists, and then close what a change asks for, have missed no valve.

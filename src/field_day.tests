@@ -202,6 +202,9 @@ fn Day.replace_town(edit self) {
     @stuck_closed.retain_all(valves)
     @closed.retain_all(valves)
     @close_more(reply, json.decode<List<Int>>(reply.json_at("cannot_isolate")))
+    @check_jobs()
+    expect json.decode<List<Int>>(reply.json_at("unsafe"))
+      == @jobs.filter(job => not @is_safe(job)).map(job => job.id)
   }
 }
 
@@ -236,7 +239,18 @@ fn Day.check_jobs(edit self) {
     dry_anyway = @town.dry_customers(@needed(except: job.id).union(@to_open()))
     but_for_it = @town.dry_customers(@closed.union(@to_open())).difference(dry_anyway)
     expect named_customers(replies[at]) == @town.dry_customers(job.valves).union(but_for_it)
+    @check_digging(job, replies[at], "")
   }
+}
+
+// Whether its valves are all known to be closed, and it would be dry with every other one open.
+fn Day.is_safe(self, job: Job) -> Bool {
+  @shut.has_all(job.valves) and not @town.wet_mains(@shut).has(job.main)
+}
+
+fn Day.check_digging(self, job: Job, reply: Reply, prefix: Str) {
+  expect names(reply, "{prefix}to_close") == job.valves.difference(@shut)
+  expect reply.json_at("{prefix}safe_to_dig") == "{@is_safe(job)}"
 }
 
 // The valves that have a reason to be closed.
@@ -256,6 +270,7 @@ fn Day.check_outage(self) {
   expect outage.int_at("repairs.size") == @jobs.size
   for at, job in @jobs {
     expect outage.int_at("repairs.{at}.id") == job.id
+    @check_digging(job, outage, "repairs.{at}.")
     if @town.wet_mains(job.valves).has(job.main) {
       expect not outage.json_at("repairs.{at}").contains("closing_list")
     } else {

@@ -642,10 +642,124 @@ test "in old data, a repair's valves are unknown, and one that's stuck closed is
     expect positions(admin()) == "unknown unknown closed"
     expect positions(admin(), "other") == "open open open"
 
+    expect digging(admin(), "/networks/town/repairs/1") == `unsafe ["v1","v2"]`
+
     shown = admin().get("/networks/town/outage")
     expect shown.json_at("closed_valves") == `["v1","v2","v3"]` and shown.json_at("to_open") == "[]"
     expect shown.json_at("affected")
       == `{"household_count":1,"households":["12-kloof"],"tanker_sites":["clinic"]}`
+  })
+}
+
+// ## Digging
+
+// Whether the repair is safe to dig, and its `to_close`.
+fn digging(crew: TestClient, repair: Str) -> Text {
+  reply = crew.get(repair)
+  verdict = if json.decode<Bool>(reply.json_at("safe_to_dig")) { "safe" } else { "unsafe" }
+  "{verdict} {reply.json_at("to_close")}"
+}
+
+// Reports a leak, and returns the path of its repair.
+fn start_repair(crew: TestClient, main_id: Str) -> Text {
+  "/networks/town/repairs/{report_leak(crew, main_id).int_at("id")}"
+}
+
+test "a repair is safe to dig once its last valve is closed" {
+  with_server(() => {
+    (crew, repair) = set_up_kloof_leak()
+    expect digging(crew, repair) == `unsafe ["v1","v2"]`
+    close(crew, ["v1", "v1"])
+    expect digging(crew, repair) == `unsafe ["v2"]`
+    close(crew, ["v2"])
+    expect digging(crew, repair) == "safe []"
+  })
+}
+
+test "a closed valve serves any repair, and a late retry doesn't open it" {
+  with_server(() => {
+    (crew, first) = set_up_kloof_leak()
+    second = start_repair(crew, "mill")
+    close(crew, ["v1", "v2"])
+    expect digging(crew, first) == "safe []" and digging(crew, second) == `unsafe ["v3"]`
+
+    done = crew.post("{first}/finish", "")
+    expect done.json_at("reopen") == `["v1"]` and done.json_at("to_open") == `["v1"]`
+    expect done.json_at("keep_closed") == `["v2"]`
+    expect is_conflict(turn(crew, "v2", :open), "in_use")
+    expect is_conflict(turn(crew, "v3", :open), "in_use")
+
+    retrying = crew.with_header("idempotency-key", "k")
+    expect turn(retrying, "v1", :open).status() == 200
+    third = start_repair(crew, "kloof")
+    expect digging(crew, third) == `unsafe ["v1"]`
+
+    close(crew, ["v1"])
+    again = turn(retrying, "v1", :open)
+    expect again.status() == 200 and again.text_at("valve.position") == "closed"
+    expect again.json_at("valve.keep_closed") == "true" and digging(crew, third) == "safe []"
+  })
+}
+
+test "a replacement that moves a repair's closed valves makes it unsafe" {
+  with_server(() => {
+    (crew, repair) = set_up_kloof_leak()
+    close(crew, ["v1", "v2"])
+    expect admin().put("/networks/town", json.encode(sample.gardens())).json_at("unsafe") == "[]"
+
+    body = gardens_with([("v1", "kloof", "a"), ("v2", "kloof", "molteno"), ("v3", "mill", "b")])
+    reply = admin().put("/networks/town", body)
+    expect reply.json_at("also_close") == `["v1","v2"]`
+    expect reply.json_at("unsafe") == "[{crew.get(repair).int_at("id")}]"
+    expect positions(crew) == "unknown unknown open"
+    expect digging(crew, repair) == `unsafe ["v1","v2"]`
+
+    expect crew.post("{repair}/finish", "").json_at("to_open") == `["v1","v2"]`
+    expect crew.get("/networks/town/outage").json_at("affected.households") == `["12-kloof"]`
+  })
+}
+
+test "a valve that's stuck closed has to be confirmed again once it has moved" {
+  with_server(() => {
+    (crew, repair) = set_up_kloof_leak()
+    _ = report_valve(crew, "v1", :stuck_closed)
+    body = gardens_with([("v1", "kloof", "a"), ("v2", "kloof", "molteno")])
+    expect admin().put("/networks/town", body).status() == 200
+    close(crew, ["v2"])
+    expect digging(crew, repair) == `unsafe ["v1"]`
+    close(crew, ["v1"])
+    expect digging(crew, repair) == "safe []"
+  })
+}
+
+test "a repair that can't be isolated isn't safe, though it has nothing left to close" {
+  with_server(() => {
+    (crew, repair) = set_up_kloof_leak()
+    close(crew, ["v1", "v2"])
+    expect report_valve(crew, "v1", :stuck_open).text_at("valve.position") == "open"
+    expect crew.get(repair).text_at("status") == "cannot_isolate"
+    expect digging(crew, repair) == "unsafe []"
+    expect is_conflict(turn(crew, "v2", :open), "in_use")
+
+    unlisted = turn(crew, "v3", :closed)
+    expect unlisted.status() == 200 and unlisted.json_at("outage.to_open") == `["v3"]`
+  })
+}
+
+test "when a valve is opened as a leak is reported, just one of the crews may go ahead" {
+  with_server(() => {
+    crew = set_up_town(sample.gardens())
+    close(crew, ["v1", "v2"])
+    opener = each(0, 1)
+    replies = simulate(only: [], () => tasks.map_index(2, i => {
+      if i == opener { turn(crew, "v1", :open) } else { report_leak(crew, "kloof") }
+    }))
+
+    if replies[1 - opener].json_at("safe_to_dig") == "true" {
+      expect is_conflict(replies[opener], "in_use") and positions(crew) == "closed closed open"
+    } else {
+      expect replies[opener].status() == 200 and positions(crew) == "open closed open"
+    }
   })
 }
 

@@ -77,7 +77,12 @@ fn enter_network(
   Noted { note: (), reply: Entered { network: name, is_new, added: gained.union(moved) } }
 }
 
-data Outcome is Json { name: Text, also_close: List<Text>, cannot_isolate: List<Int> }
+data Outcome is Json {
+  name: Text,
+  also_close: List<Text>,
+  cannot_isolate: List<Int>,
+  unsafe: List<Int>,
+}
 
 fn show_entered(engineer: Engineer, edit tx: Tx, entered: Entered) -> http.Response? {
   network = access.find_network(edit tx, engineer.caller, entered.network)
@@ -86,6 +91,7 @@ fn show_entered(engineer: Engineer, edit tx: Tx, entered: Entered) -> http.Respo
     name: entered.network,
     also_close: advice.also_close(entered.added, operations),
     cannot_isolate: advice.cannot_isolate(operations),
+    unsafe: advice.unsafe(operations),
   }))
 }
 

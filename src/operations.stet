@@ -197,6 +197,39 @@ pub fn Operations.keep_closed(self) -> Set<Text> {
   closed
 }
 
+pub fn Operations.to_close(self, repair: Repair) -> Set<Text> {
+  claim every valve: Text {
+    result.has(valve) == (repair.valves.has(valve) and @positions.get(valve) != some(:closed))
+  }
+
+  repair.valves.filter(valve => @position(valve) != :closed)
+}
+
+pub fn Operations.is_safe_to_dig(self, repair: Repair) -> Bool {
+  claim result
+    == (repair.status is :enclosed
+      and every valve in repair.valves { @positions.get(valve) == some(:closed) })
+
+  // No water reaches the leak, even if every valve that isn't `closed` is really open.
+  claim every layout: Layout, closable: Set<Text>, really_closed: Set<Text> {
+    if result
+        and repair.is_sound(layout, closable)
+        and (every valve, position in @positions {
+          position != :closed or really_closed.has(valve)
+        }) {
+      not water.is_fed(layout, really_closed, :main(repair.main))
+    }
+  } by {
+    water.stays_fed(layout, really_closed, repair.valves)
+  }
+
+  repair.status is :enclosed and @are_closed(repair.valves)
+}
+
+fn Operations.are_closed(self, valves: Set<Text>) -> Bool {
+  valves.all(valve => @position(valve) is :closed)
+}
+
 pub spec fn Operations.is_to_open(self, valve: Text) -> Bool {
   @condition(valve) is :working
     and @position(valve) != :open

@@ -17,24 +17,38 @@ pub fn add_routes(edit router: http.Router<Text>) {
   router.query("GET /networks/:name/outage", show_outage)
 }
 
-data Shutdown { id: Int, main: Text, status: Status, closing_list: List<Text>? }
-
-// A leak that can't be isolated has no closing list, so nobody takes its valves for one.
-spec fn Shutdown.describes(self, repair: Repair) -> Bool {
-  @id == repair.id and @main == repair.main and @status == repair.status and match @closing_list {
-    some(told) => repair.status is :enclosed and advice.lists(told, repair.valves)
-    none => repair.status != :enclosed
-  }
+data Shutdown {
+  id: Int,
+  main: Text,
+  status: Status,
+  closing_list: List<Text>?,
+  to_close: List<Text>,
+  safe_to_dig: Bool,
 }
 
-fn Shutdown.of(repair: Repair) -> Shutdown {
-  claim result.describes(repair)
+// A leak that can't be isolated has no closing list, so nobody takes its valves for one.
+spec fn Shutdown.describes(self, repair: Repair, operations: Operations) -> Bool {
+  @id == repair.id
+    and @main == repair.main
+    and @status == repair.status
+    and advice.lists(@to_close, operations.to_close(repair))
+    and @safe_to_dig == operations.is_safe_to_dig(repair)
+    and match @closing_list {
+      some(told) => repair.status is :enclosed and advice.lists(told, repair.valves)
+      none => repair.status != :enclosed
+    }
+}
+
+fn Shutdown.of(repair: Repair, operations: Operations) -> Shutdown {
+  claim result.describes(repair, operations)
 
   Shutdown {
     id: repair.id,
     main: repair.main,
     status: repair.status,
     closing_list: if repair.status is :enclosed { advice.in_order(repair.valves) } else { none },
+    to_close: advice.in_order(operations.to_close(repair)),
+    safe_to_dig: operations.is_safe_to_dig(repair),
   }
 }
 
@@ -47,7 +61,10 @@ pub data Outage is Json {
 
 pub fn Outage.of(layout: Layout, operations: Operations) -> Outage {
   claim result.repairs.size == operations.active.size
-  claim every at, shutdown in result.repairs { shutdown.describes(operations.active[at]) }
+  claim every at, shutdown in result.repairs {
+    shutdown.describes(operations.active[at], operations)
+  }
+
   claim advice.lists(result.closed_valves, operations.closed_valves())
   claim advice.lists(result.to_open, operations.to_open())
 
@@ -73,7 +90,7 @@ pub fn Outage.of(layout: Layout, operations: Operations) -> Outage {
   (pipes, closed) = (Pipework.of(layout), operations.closed_valves())
 
   Outage {
-    repairs: operations.active.map(repair => Shutdown.of(repair)),
+    repairs: operations.active.map(repair => Shutdown.of(repair, operations)),
     closed_valves: advice.in_order(closed),
     to_open: advice.in_order(operations.to_open()),
     affected: supply.dry_customers(pipes, layout.customers, closed),
