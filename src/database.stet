@@ -253,5 +253,119 @@ pub Migrations is db.Schema {
         update valve set position = 'closed' where condition = 'stuck_closed'
         """,
     ).block_rollback(),
+    // The mains and nodes in each leak's zone, as isolation.stet defines it. A zone is searched
+    // once, and is named for the first of its leaks. The search looks its joints up in a jsonb
+    // object, since no index finds a node's mains.
+    db.step(
+      "create_zones_of",
+      """
+        create function zones_of(network bigint, leaks text[]) returns table (zone text, place text)
+        language plpgsql as $$
+        declare
+          outlets jsonb;
+          places text[];
+        begin
+          with open_end (main, node) as (
+            select id, unnest(array[from_node, to_node]) from main where network_id = network
+            except select main, node from valve
+              where network_id = network and condition <> 'stuck_open')
+          select jsonb_object_agg(here, beyond) into outlets from (
+            select 'main ' || main, array_agg('node ' || node) from open_end group by main
+            union all
+            select 'node ' || node, array_agg('main ' || main) from open_end group by node
+          ) outlet (here, beyond);
+
+          while cardinality(leaks) > 0 loop
+            places := array(
+              with recursive reached (here) as (
+                select leaks[1] union select jsonb_array_elements_text(outlets -> here) from reached)
+              select here from reached);
+            return query select leaks[1], unnest(places);
+            leaks := array(select unnest(leaks) except select unnest(places));
+          end loop;
+        end $$
+        """,
+    ),
+    // Whether each of those repairs is enclosed, and holds just its nearest valves, all closed.
+    // `held` is worked out first, so that no plan can copy a zone's list for each of its places.
+    db.step(
+      "create_are_narrowed",
+      """
+        create function are_narrowed(network bigint, ids bigint[]) returns boolean
+        language sql as $$
+          with leak as (
+            select id, 'main ' || main as place, status, valves from repair where id = any(ids)
+          ), inside as (
+            select * from zones_of(network, array(select place from leak))
+          ), held as materialized (
+            select zone, status, valves from leak join inside using (place)
+          ), nearest as (
+            select zone, id as valve, position from inside join (
+              select id, position, unnest(array['main ' || main, 'node ' || node]) as place
+              from valve where network_id = network) side using (place)
+            group by zone, id, position having count(*) = 1
+          ), enclosure as (
+            select zone, array_agg(valve order by valve) as valves from nearest group by zone)
+          select not exists (select from nearest where position <> 'closed')
+            and not exists (
+              select place from inside
+              intersect select 'node ' || id from node where network_id = network and is_reservoir)
+            and not exists (
+              select from held left join enclosure using (zone)
+              where status <> 'enclosed' or coalesce(enclosure.valves, array[]::text[])
+                <> array(select unnest(held.valves) collate "C" order by 1))
+        $$
+        """,
+    ),
+    // A repair may now also drop a valve of its network by narrowing. It isn't enough that those it
+    // keeps are closed, since that would let a crew in the trench lose any of its valves. As with
+    // network_is_whole, the commit checks each network once, however many of its repairs changed.
+    db.step(
+      "repair_only_drops_spare_valves",
+      """
+        create table unchecked_drop (
+          network_id bigint not null, repair_id bigint not null, valves text[] not null);
+
+        create function mark_drop() returns trigger language plpgsql as $$
+        begin
+          insert into unchecked_drop select old.network_id, old.id, array_agg(id)
+          from (select unnest(old.valves) except select unnest(new.valves)) dropped (id)
+          having count(*) > 0;
+          return null;
+        end $$;
+
+        create trigger watch_drops after update of valves on repair
+          for each row execute function mark_drop();
+
+        create function check_drops() returns trigger
+        language plpgsql set enable_seqscan = off set enable_nestloop = off set jit = off as $$
+        declare
+          ids bigint[];
+          is_any_gone boolean;
+        begin
+          if not exists (select from unchecked_drop where network_id = new.network_id) then
+            return null;
+          end if;
+
+          with taken as (delete from unchecked_drop where network_id = new.network_id returning *)
+          select array_agg(distinct repair_id), bool_or(valve.id is null) into ids, is_any_gone
+          from (select repair_id, unnest(valves) as id from taken) dropped
+            left join valve on valve.network_id = new.network_id and valve.id = dropped.id
+          where valve.condition is distinct from 'stuck_open';
+
+          if ids is null then return null; end if;
+          if is_any_gone or not are_narrowed(new.network_id, ids) then
+            raise check_violation using message = format(
+              'one of the repairs %s has dropped a valve that it has to keep', ids);
+          end if;
+
+          return null;
+        end $$;
+
+        create constraint trigger repair_only_drops_spare_valves after insert on unchecked_drop
+          deferrable initially deferred for each row execute function check_drops()
+        """,
+    ),
+    db_rules.drop("repair_only_drops_stuck_valves"),
   ]
 }

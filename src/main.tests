@@ -810,6 +810,55 @@ test "a mended valve is to be opened, and until then a new leak cuts off more pe
   })
 }
 
+// ## Narrowing
+
+// The repair in kloof is widened to v3 while v2 is stuck open, and then v2 is mended.
+fn set_up_wide_repair() -> (TestClient, Text) {
+  (crew, repair) = set_up_kloof_leak()
+  _ = report_valve(crew, "v2", :stuck_open)
+  expect is_conflict(turn(crew, "v2", :closed), "stuck")
+  close(crew, ["v1", "v3"])
+  expect digging(crew, repair) == "safe []"
+
+  expect report_valve(crew, "v2", :working).json_at("also_close") == `["v2"]`
+  expect crew.get(repair).json_at("closing_list") == `["v1","v2","v3"]`
+  expect digging(crew, repair) == `unsafe ["v2"]`
+  (crew, repair)
+}
+
+test "the database lets a repair narrow to its nearest valves once they're closed, and no further" {
+  with_server(() => {
+    _ = set_up_wide_repair()
+    with db.Pool = db.new_pool(), db.Db = test_db.of_scene() {
+      expect db.execute("update repair set valves = array['v1', 'v2']") fails _
+      expect db.execute("update repair set valves = array['v1', 'v3']") fails _
+      expect db.execute("update repair set valves = array[]::text[]") fails _
+
+      _ = db.execute("update valve set position = 'unknown' where id = 'v2'")
+      expect db.execute("update repair set valves = array['v1', 'v2']") fails _
+
+      _ = db.execute("update valve set position = 'closed' where id = 'v2'")
+      expect db.execute("update repair set valves = array['v1']") fails _
+      expect db.execute("update repair set valves = array['v1', 'v3']") fails _
+      expect db.execute(
+        "update repair set valves = array['v1', 'v2'], status = 'cannot_isolate'"
+      ) fails _
+      expect db.transaction(tx => {
+        tx.execute("delete from valve where id = 'v3'")
+        tx.execute("update repair set valves = array['v1', 'v2']")
+      }) fails _
+
+      // v2 is then the only valve on the zone's edge, but the reservoir is inside it.
+      expect db.transaction(tx => {
+        tx.execute("update valve set condition = 'stuck_open' where id = 'v1'")
+        tx.execute("update repair set valves = array['v2']")
+      }) fails _
+
+      expect db.execute("update repair set valves = array['v2', 'v1']") succeeds
+    }
+  })
+}
+
 // ## Keeping a saved network whole
 
 test "the database refuses to leave a main without a node, or a valve without its main" {
