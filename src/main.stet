@@ -25,8 +25,8 @@ claim before layout_rows.replace(_, locked, _, operations, _) inside db.change {
   }
 }
 
-// Repairs are widened for the layout that their own transaction has loaded or saved.
-claim before operations_rows.widen_repairs(_, locked, layout) inside db.change {
+// Repairs are updated for the layout that their own transaction has loaded or saved.
+claim before operations_rows.update_repairs(_, locked, layout) inside db.change {
   (any layout_rows.load_without_customers(_, network) returned loaded {
     network.id == locked.network.id and identical(loaded, layout)
   })
@@ -35,7 +35,7 @@ claim before operations_rows.widen_repairs(_, locked, layout) inside db.change {
     }
 }
 
-// Only these write a layout's rows, and each claims that it then widens the repairs.
+// Only these write a layout's rows, and each claims that it then updates the repairs.
 claim never uses access.Locked.nodes except [networks.enter_network]
 claim never uses access.Locked.mains except [networks.enter_network]
 claim never uses access.Locked.customers except [networks.enter_network]

@@ -41,7 +41,9 @@ fn enter_network(
   layout: Layout,
 ) -> Noted<NoNote, Entered> {
   claim if succeeds {
-    after layout_rows.replace(_, _, _, _, _) returned _ { operations_rows.widen_repairs returned _ }
+    after layout_rows.replace(_, _, _, _, _) returned _ {
+      operations_rows.update_repairs returned _
+    }
   }
 
   // Positions are carried over from the valves that it's about to replace.
@@ -53,7 +55,7 @@ fn enter_network(
   claim before layout_rows.load_valves(_, _) { layout_rows.replace never called }
   claim if succeeds {
     last layout_rows.load_valves returned earlier
-      and last operations_rows.widen_repairs returned gained
+      and last operations_rows.update_repairs returned gained
       and any layout_rows.replace(_, _, _, operations, _) returned _ {
         every id: Text {
           result.reply.added.has(id)
@@ -73,7 +75,7 @@ fn enter_network(
   layout_rows.replace(edit tx, locked, layout, operations, were)
 
   // A new main may bypass the valves of a repair that's under way.
-  gained = operations_rows.widen_repairs(edit tx, locked, layout)
+  gained = operations_rows.update_repairs(edit tx, locked, layout)
   Noted { note: (), reply: Entered { network: name, is_new, added: gained.union(moved) } }
 }
 

@@ -82,7 +82,7 @@ pub spec fn Repair.is_update_of(self, before: Repair, layout: Layout, closable: 
 }
 
 // Returns the active repairs, each with the valves that enclose its leak today.
-pub fn Operations.widened(self, layout: Layout) -> List<Repair> {
+pub fn Operations.updated(self, layout: Layout) -> List<Repair> {
   claim result.size == @active.size
   claim every at, repair in result {
     if layout.is_valid() {
@@ -97,7 +97,7 @@ pub fn Operations.widened(self, layout: Layout) -> List<Repair> {
   for at, repair in @active {
     invariant repairs.size == at
 
-    repairs.push(repair.widened(layout, closable, nearest[repair.main]))
+    repairs.push(repair.updated(layout, closable, nearest[repair.main]))
   }
 
   repairs
@@ -105,7 +105,7 @@ pub fn Operations.widened(self, layout: Layout) -> List<Repair> {
 
 // A repair also keeps the valves that it had, since its crew may have closed those and be in the
 // trench.
-fn Repair.widened(self, layout: Layout, closable: Set<Text>, nearest: Set<Text>?) -> Repair {
+fn Repair.updated(self, layout: Layout, closable: Set<Text>, nearest: Set<Text>?) -> Repair {
   claim if water.is_enclosure(layout, closable, @main, nearest) {
     result.is_update_of(self, layout, closable)
   }
@@ -134,17 +134,17 @@ fn Repair.widened(self, layout: Layout, closable: Set<Text>, nearest: Set<Text>?
   Repair { id: @id, main: @main, status: :enclosed, valves }
 }
 
-// Returns the valves that any active repair would gain, if it became its counterpart in `widened`.
-pub fn Operations.valves_gained(self, widened: [Repair]) -> Set<Text> {
-  require widened.size == @active.size
+// Returns the valves that any active repair would gain, if it became its counterpart in `updated`.
+pub fn Operations.valves_gained(self, updated: [Repair]) -> Set<Text> {
+  require updated.size == @active.size
   claim every valve: Text {
-    result.has(valve) == any at in 0..widened.size {
-      widened[at].valves.has(valve) and not @active[at].valves.has(valve)
+    result.has(valve) == any at in 0..updated.size {
+      updated[at].valves.has(valve) and not @active[at].valves.has(valve)
     }
   }
 
   var gained = Set<Text>()
-  for at, repair in widened { gained.add_all(repair.valves.difference(@active[at].valves)) }
+  for at, repair in updated { gained.add_all(repair.valves.difference(@active[at].valves)) }
 
   gained
 }

@@ -39,16 +39,16 @@ pub fn add_repair(edit tx: Tx, locked: Locked, layout: Layout, main: Text) -> In
     insert into {locked.repairs()} (network_id, main, status, valves)
     values ({locked.network.id}, {main}, 'cannot_isolate', array[]::text[]) returning id
     """))
-  _ = widen_repairs(edit tx, locked, layout)
+  _ = update_repairs(edit tx, locked, layout)
   id
 }
 
 // Brings every active repair up to date with the layout and its valves' conditions. Returns the
 // valves that were added to any of them.
-pub fn widen_repairs(edit tx: Tx, locked: Locked, layout: Layout) -> Set<Text> {
+pub fn update_repairs(edit tx: Tx, locked: Locked, layout: Layout) -> Set<Text> {
   operations = load(edit tx, locked.network)
-  widened = operations.widened(layout)
-  for at, repair in widened {
+  updated = operations.updated(layout)
+  for at, repair in updated {
     if repair == operations.active[at] { continue }
     tx.must_change("""
       update {locked.repairs()} set status = {repair.status}, valves = {repair.valves}::text[]
@@ -56,7 +56,7 @@ pub fn widen_repairs(edit tx: Tx, locked: Locked, layout: Layout) -> Set<Text> {
       """)
   }
 
-  operations.valves_gained(widened)
+  operations.valves_gained(updated)
 }
 
 // Does nothing if it's finished already. The row keeps its valves, for the list to reopen.

@@ -57,11 +57,11 @@ fn report_condition(
   report: Report,
 ) -> Noted<NoNote, Reported> {
   claim if succeeds {
-    after access.Locked.valves(_) returned _ { operations_rows.widen_repairs returned _ }
+    after access.Locked.valves(_) returned _ { operations_rows.update_repairs returned _ }
   }
 
   claim if succeeds {
-    last operations_rows.widen_repairs returned gained and identical(result.reply.added, gained)
+    last operations_rows.update_repairs returned gained and identical(result.reply.added, gained)
   }
 
   locked = access.lock_network(edit tx, crew, name)
@@ -71,7 +71,7 @@ fn report_condition(
     where id = {id}
     """)
   layout = layout_rows.load_without_customers(edit tx, locked.network)
-  added = operations_rows.widen_repairs(edit tx, locked, layout)
+  added = operations_rows.update_repairs(edit tx, locked, layout)
   Noted { note: (), reply: Reported { network: name, valve: id, added } }
 }
 
