@@ -211,14 +211,16 @@ fn Day.replace_town(edit self) {
 fn Day.check_jobs(edit self) {
   closable = @closable()
   replies = @jobs.map(job => @crew.get("/networks/town/repairs/{job.id}"))
-  var to_visit = Set<Text>()
+  var to_visit = Set<Text>(), let_go = Set<Text>()
   for at, edit job in @jobs {
     can_isolate = not @town.wet_mains(closable).has(job.main)
     expect replies[at].text_at("status") == if can_isolate { "enclosed" } else { "cannot_isolate" }
 
     valves = names(replies[at], if can_isolate { "closing_list" } else { "keep_closed" })
     nearest = if can_isolate { @town.nearest_valves(job.main, closable) } else { Set() }
-    expect valves == job.valves.intersection(closable).union(nearest)
+    narrows = can_isolate and @shut.has_all(nearest)
+    expect valves
+      == if narrows { nearest } else { job.valves.intersection(closable).union(nearest) }
     expect @town.wet_mains(valves).has(job.main) != can_isolate
     expect @town.wet_mains(@closed).has(job.main) != can_isolate
     if not can_isolate {
@@ -228,9 +230,11 @@ fn Day.check_jobs(edit self) {
 
     to_visit.add_all(valves.difference(job.valves))
     to_visit.add_all(valves.intersection(@moved))
+    let_go.add_all(job.valves.difference(valves))
     job.valves = valves
   }
 
+  @closed.remove_all(let_go.difference(@needed()))
   expect @also_close == to_visit
   @also_close.clear()
   @moved.clear()

@@ -54,13 +54,16 @@ fn enter_network(
   // It asks for just the valves that repairs gained, and those of theirs that it moved.
   claim before layout_rows.load_valves(_, _) { layout_rows.replace never called }
   claim if succeeds {
+    after operations_rows.update_repairs(_, _, _) returned _ { operations_rows.load returned _ }
+  }
+
+  claim if succeeds {
     last layout_rows.load_valves returned earlier
       and last operations_rows.update_repairs returned gained
-      and any layout_rows.replace(_, _, _, operations, _) returned _ {
-        every id: Text {
-          result.reply.added.has(id)
-            == (gained.has(id) or operations.has_moved(earlier, layout.valves, id))
-        }
+      and last operations_rows.load returned updated
+      and every id: Text {
+        result.reply.added.has(id)
+          == (gained.has(id) or updated.has_moved(earlier, layout.valves, id))
       }
   }
 
@@ -71,11 +74,13 @@ fn enter_network(
   operations = operations_rows.load(edit tx, locked.network)
   check_repairs(layout, operations)
   were = layout_rows.load_valves(edit tx, locked.network)
-  moved = operations.valves_moved(were, layout.valves)
   layout_rows.replace(edit tx, locked, layout, operations, were)
 
   // A new main may bypass the valves of a repair that's under way.
   gained = operations_rows.update_repairs(edit tx, locked, layout)
+
+  // The repairs are loaded again, so that nobody is sent to a valve that they've just let go of.
+  moved = operations_rows.load(edit tx, locked.network).valves_moved(were, layout.valves)
   Noted { note: (), reply: Entered { network: name, is_new, added: gained.union(moved) } }
 }
 

@@ -64,13 +64,39 @@ pub spec fn Repair.is_sound(self, layout: Layout, closable: Set<Text>) -> Bool {
     and every valve in @valves { closable.has(valve) }
 }
 
+// Whether the repair is enclosed, and its leak's nearest valves are all `closed`.
+pub spec fn Repair.may_narrow(
+  self,
+  layout: Layout,
+  closable: Set<Text>,
+  operations: Operations,
+) -> Bool {
+  @status is :enclosed and every valve: Text {
+    if water.is_nearest(layout, closable, @main, valve) {
+      operations.positions.get(valve) == some(:closed)
+    }
+  }
+}
+
 // What a repair has to be, once it's been brought up to date from `before`.
-pub spec fn Repair.is_update_of(self, before: Repair, layout: Layout, closable: Set<Text>) -> Bool {
+pub spec fn Repair.is_update_of(
+  self,
+  before: Repair,
+  layout: Layout,
+  closable: Set<Text>,
+  operations: Operations,
+) -> Bool {
   @id == before.id
     and @main == before.main
     and @is_sound(layout, closable)
-    // It lets go of no valve that can be closed.
-    and (every valve in before.valves { not closable.has(valve) or @valves.has(valve) })
+    // It narrows as soon as it may, and until then lets go of no valve that can be closed.
+    and (if @may_narrow(layout, closable, operations) {
+      every valve: Text {
+        @valves.has(valve) == water.is_nearest(layout, closable, @main, valve)
+      }
+    } else {
+      every valve in before.valves { not closable.has(valve) or @valves.has(valve) }
+    })
     // It gains the nearest valves, if they enclose the leak, and no others.
     and (every valve: Text {
       before.valves.has(valve)
@@ -86,7 +112,7 @@ pub fn Operations.updated(self, layout: Layout) -> List<Repair> {
   claim result.size == @active.size
   claim every at, repair in result {
     if layout.is_valid() {
-      repair.is_update_of(@active[at], layout, @closable(layout.valves))
+      repair.is_update_of(@active[at], layout, @closable(layout.valves), self)
     }
   }
 
@@ -97,17 +123,23 @@ pub fn Operations.updated(self, layout: Layout) -> List<Repair> {
   for at, repair in @active {
     invariant repairs.size == at
 
-    repairs.push(repair.updated(layout, closable, nearest[repair.main]))
+    repairs.push(repair.updated(layout, closable, nearest[repair.main], self))
   }
 
   repairs
 }
 
-// A repair also keeps the valves that it had, since its crew may have closed those and be in the
-// trench.
-fn Repair.updated(self, layout: Layout, closable: Set<Text>, nearest: Set<Text>?) -> Repair {
+// Until the nearest valves are closed, a repair also keeps those that it had, since its crew may
+// have closed them and be in the trench.
+fn Repair.updated(
+  self,
+  layout: Layout,
+  closable: Set<Text>,
+  nearest: Set<Text>?,
+  operations: Operations,
+) -> Repair {
   claim if water.is_enclosure(layout, closable, @main, nearest) {
-    result.is_update_of(self, layout, closable)
+    result.is_update_of(self, layout, closable, operations)
   }
 
   kept = @valves.intersection(closable)
@@ -120,6 +152,10 @@ fn Repair.updated(self, layout: Layout, closable: Set<Text>, nearest: Set<Text>?
 
   around = nearest
     else return Repair { id: @id, main: @main, status: :cannot_isolate, valves: kept }
+
+  if operations.are_closed(around) {
+    return Repair { id: @id, main: @main, status: :enclosed, valves: around }
+  }
 
   valves = kept.union(around)
   proof water.stays_fed(layout, valves, around)

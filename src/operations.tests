@@ -10,7 +10,7 @@ fn update(repair: Repair, stuck: List<(Text, Condition)>) -> Repair {
   )[0]
 }
 
-test "a list drops a valve that's stuck open, and doesn't shrink when that's mended" {
+test "a list drops a valve that's stuck open, and doesn't shrink just because that's mended" {
   wider = update(repair_of("ab", ["ab-a", "ab-b"]), [("ab-b", :stuck_open)])
   expect wider == repair_of("ab", ["ab-a", "bc-c"])
   expect update(wider, []) == repair_of("ab", ["ab-a", "ab-b", "bc-c"])

@@ -43,8 +43,8 @@ pub fn add_repair(edit tx: Tx, locked: Locked, layout: Layout, main: Text) -> In
   id
 }
 
-// Brings every active repair up to date with the layout and its valves' conditions. Returns the
-// valves that were added to any of them.
+// Brings every active repair up to date with the layout, and its valves' conditions and positions.
+// Returns the valves that were added to any of them.
 pub fn update_repairs(edit tx: Tx, locked: Locked, layout: Layout) -> Set<Text> {
   operations = load(edit tx, locked.network)
   updated = operations.updated(layout)

@@ -113,11 +113,19 @@ fn report_position(
       }
   }
 
+  claim if succeeds {
+    after access.Locked.valves(_) returned _ { operations_rows.update_repairs returned _ }
+  }
+
   locked = access.lock_network(edit tx, crew, name)
   check_turn(operations_rows.load(edit tx, locked.network), id, report.position)
   tx.must_change(
     "update {locked.valves()} set position = {report.position.position} where id = {id}"
   )
+
+  // This may be the last of a repair's nearest valves.
+  layout = layout_rows.load_without_customers(edit tx, locked.network)
+  _ = operations_rows.update_repairs(edit tx, locked, layout)
   Noted { note: (), reply: ValveKey { network: name, valve: id } }
 }
 
