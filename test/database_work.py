@@ -32,6 +32,9 @@ def use_every_route(server):
     server.call("PUT", SUBURB, suburb, 201)
     repair = server.call("POST", f"{SUBURB}/repairs", {"main": "e1-1"}, 201)
     server.call("PUT", f"{SUBURB}/valves/e1-1.to", {"condition": "stuck_open"})
+    server.call("PUT", f"{SUBURB}/valves/e1-1.to", {"condition": "working"})
+    for valve in repair["closing_list"]:
+        server.call("PUT", f"{SUBURB}/valves/{valve}/position", {"position": "closed"})
     for path in ("", "/outage", "/repairs", f"/repairs/{repair['id']}", "/valves/e1-1.to"):
         server.call("GET", SUBURB + path)
     server.call("PUT", SUBURB, suburb)

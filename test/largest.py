@@ -37,6 +37,14 @@ with running() as server:
     assert call("POST", f"/repairs/{trunk['id']}/finish")["reopen"] == ["trunk.from", "trunk.to"]
     assert call("GET", "/outage")["affected"] == street["affected"]
 
+    for valve in ["e80-80.from", *stuck["also_close"]]:
+        call("PUT", f"/valves/{valve}/position", {"position": "closed"})
+    call("PUT", "/valves/e80-80.to", {"condition": "working"})
+    narrowed = call("PUT", "/valves/e80-80.to/position", {"position": "closed"})["outage"]
+    assert narrowed["repairs"][0]["safe_to_dig"] and narrowed["to_open"] == stuck["also_close"]
+    opened = call("PUT", "/valves/e81-80.from/position", {"position": "open"})["outage"]
+    assert opened["to_open"] == ["s81-79.to", "s81-80.from"]
+
     city["junctions"].append("one-too-many")
     assert call("PUT", "", city, 400)["field"] == "junctions"
 
@@ -51,3 +59,8 @@ with running() as server:
     server.call("PUT", "/networks/bare", grid(side=158, customer_count=1, with_valves=False))
     stuck = server.call("PUT", "/networks/bare/valves/trunk.to", {"condition": "stuck_open"})
     assert [repair["closing_list"] for repair in stuck["outage"]["repairs"]] == [["trunk.from"]] * 1_000
+
+    # One valve narrows all of them at once.
+    server.call("PUT", "/networks/bare/valves/trunk.to", {"condition": "working"})
+    narrowed = server.call("PUT", "/networks/bare/valves/trunk.to/position", {"position": "closed"})
+    assert [repair["closing_list"] for repair in narrowed["outage"]["repairs"]] == [["trunk.to"]] * 1_000
