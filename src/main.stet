@@ -53,8 +53,12 @@ fn add_routes(edit router: http.Router<Text>) {
   router.with(http.Options { cpu: 10s, time_limit: 2m, memory: 1 << 30 }, group => {
     networks.add_routes(edit group)
     repairs.add_routes(edit group)
-    valves.add_routes(edit group)
-    outage.add_routes(edit group)
+
+    // These show the outage, which can have each of a repair's valves on two lists.
+    group.with(http.Options { memory: 1_536 << 20 }, larger => {
+      valves.add_routes(edit larger)
+      outage.add_routes(edit larger)
+    })
   })
 
   router.health("/healthz", () => true)
