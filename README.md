@@ -1,7 +1,8 @@
 # Which Valves to Close
 
 An HTTP service on Postgres that finds the valves enclosing a leak in a water network, widens the
-shutdown around stuck ones, and says who loses supply. NOTES.md has the decisions behind it.
+shutdown around stuck ones, and says who loses supply. It tracks valves as crews turn them, to say
+when it's safe to dig and what's left to open. NOTES.md has the decisions behind it.
 
 ## Run it
 Postgres 14 or later has to be installed. This builds the server, and runs it on a development
@@ -15,6 +16,10 @@ what names it answers to. Several copies can share a database.
 
 `ADMIN_TOKEN` signs in as account 1, and changing it doesn't end a token that was issued to that
 account. To end one, call `POST /accounts/1/token` with `ADMIN_TOKEN`, and throw the new token away.
+
+**To upgrade from a build that has no valve positions, stop every copy of it first.** It doesn't keep
+them up to date, and it won't start again once this one has. The valves of active repairs start as
+`unknown` unless they're stuck closed, so crews have to report each as closed before it's safe to dig.
 
 ## Try it
 In another shell with the same `ADMIN_TOKEN`, add an engineer, and enter a network:
@@ -39,7 +44,7 @@ In another shell with the same `ADMIN_TOKEN`, add an engineer, and enter a netwo
         {"id": "12-kloof", "kind": "household", "mains": ["kloof"]},
         {"id": "clinic", "kind": "priority_site", "mains": ["mill"]}]}'
 
-Then report a leak, report that one of its valves won't close, and finish the repair:
+Then report a leak, report that one of its valves won't close, close the others, and finish:
 
     api /networks/gardens/repairs --json '{"main": "kloof"}'
     # "closing_list":["v1","v2"],"affected":{"household_count":1,"households":["12-kloof"],"tanker_sites":[]}
@@ -47,8 +52,15 @@ Then report a leak, report that one of its valves won't close, and finish the re
     api /networks/gardens/valves/v2 -X PUT --json '{"condition": "stuck_open"}'
     # "also_close":["v3"], and the outage now has "tanker_sites":["clinic"]
 
+    api /networks/gardens/valves/v1/position -X PUT --json '{"position": "closed"}'
+    api /networks/gardens/valves/v3/position -X PUT --json '{"position": "closed"}'
+    # "to_close":[],"safe_to_dig":true
+
     api /networks/gardens/repairs/1/finish -X POST
-    # "reopen":["v1","v3"],"keep_closed":[]
+    # "reopen":["v1","v3"],"to_open":["v1","v3"],"keep_closed":[]
+
+    api /networks/gardens/valves/v1/position -X PUT --json '{"position": "open"}'
+    # "keep_closed":false, and the outage now has "to_open":["v3"], with nobody dry
 
 ## Routes
 The roles are `planner`, `crew`, `engineer` and `admin`, and each may do all that those before it
@@ -59,36 +71,51 @@ may. A write with an `Idempotency-Key` header is safe to retry. A paged list tak
 |-|-|-|
 | `POST /accounts` | admin | Adds an account, with a `name` and a `role` |
 | `POST /accounts/:id/token` | admin | Issues its token, and ends its last one |
-| `PUT /networks/:name` | engineer | Enters or replaces a network. `also_close` has the valves that active repairs gained, and any of theirs that moved. `cannot_isolate` has the ids of those that no valves can isolate, whose crews need warning |
+| `PUT /networks/:name` | engineer | Enters or replaces a network. `also_close` has the valves that active repairs gained, and any of theirs that moved. `cannot_isolate` has the ids of those that no valves can isolate, whose crews need warning, and `unsafe` has the ids of all that aren't safe to dig |
 | `GET /networks`, `GET /networks/:name` | planner | Pages through the networks, or shows one |
 | `POST /networks/:name/repairs` | crew | Reports a leak in a `main`, and answers with its repair |
 | `POST /networks/:name/repairs/:id/finish` | crew | Finishes a repair, and answers with it |
 | `GET /networks/:name/repairs?status=` | planner | Pages through the repairs |
 | `GET /networks/:name/repairs/:id` | planner | Shows a repair as things are now |
 | `PUT /networks/:name/valves/:id` | crew | Reports a `condition`: `stuck_open`, `stuck_closed` or `working`. Answers with the `valve`, what to `also_close`, and the `outage` |
-| `GET /networks/:name/valves/:id` | planner | Shows a valve's condition, and whether to `keep_closed` |
-| `GET /networks/:name/outage` | planner | Shows the active repairs, all closed valves, and everyone who is dry |
+| `PUT /networks/:name/valves/:id/position` | crew | Reports a `position`: `closed` or `open`. Answers with the `valve` and the `outage` |
+| `GET /networks/:name/valves/:id` | planner | Shows a valve's `condition` and `position`, and whether to `keep_closed` |
+| `GET /networks/:name/outage` | planner | Shows the active repairs, the `closed_valves`, those `to_open`, and everyone who is dry |
 | `GET /healthz` | anyone | Says whether the server is ready |
 
 | A repair's `status` | What comes with it |
 |-|-|
-| `enclosed` | `closing_list`, and who is `affected` |
-| `cannot_isolate` | The reservoirs that it's `fed_by`, the `stuck_valves` that it reaches, valves to `keep_closed`, and who is `affected` |
-| `finished` | Its valves to `reopen`, and those to `keep_closed` |
+| `enclosed` | `closing_list`, what's left `to_close`, whether it's `safe_to_dig`, and who is `affected` |
+| `cannot_isolate` | The reservoirs that it's `fed_by`, the `stuck_valves` that it reaches, valves to `keep_closed`, those of them left `to_close`, a `safe_to_dig` of false, and who is `affected` |
+| `finished` | Its valves to `reopen`, those of them left `to_open`, and those to `keep_closed` |
+
+**Send `closed` just after closing a valve, and `open` just before opening one.** Open it only if
+the reply has `keep_closed` false. A retry changes nothing, so if its reply doesn't show the valve as
+`open`, first send that again with a new key. Opening a valve that an active repair holds gets 409
+`in_use`. Otherwise, turning one that's stuck the other way gets 409 `stuck`.
+
+A new valve is `open`. One that's reported as stuck is where it stuck, and stays there when it's
+mended. A repair is safe to dig when it's `enclosed` and all of its valves are `closed`. The outage
+counts a valve as closed if it's `closed` or `unknown`, or an active repair holds it. Its `to_open`
+has the working ones that no active repair holds.
+
+A repair's *nearest* valves are those that a new report of its leak would list. Once they're all
+`closed`, it *narrows*, by letting go of any others. One that can't be isolated never does.
 
 A valve has *moved* when a replacement keeps its id and changes its `main` or its `at`. The service
 can't know whether that's still the same real valve. So if an active repair has it on its
 `closing_list` or its `keep_closed`, it stays there, and `also_close` sends a crew to its new place.
 It also keeps its condition: a stuck valve's id, given to a different valve, takes the condition
-with it. Give a different valve a new id, or report it as `working`.
+with it. Give a different valve a new id, or report it as `working`. A `closed` valve that moves
+becomes `unknown`, even if it's stuck.
 
 A network can have 1,000 reservoirs, 50,000 junctions, 50,000 mains, 100,000 valves and 200,000
 customers, in up to 32 MiB of JSON, and 1,000 active repairs. At that size, on four cores, a report
 takes about a second and entering the network takes 4 to 8.
 
 A closing list has no largest size, and each repair keeps its own copy. With 25,000 valves around
-one zone, 250 leaks in it work, at 5 to 13 seconds a report. With 400, a change runs out of memory,
-gets 500 and isn't saved.
+one zone, 250 leaks in it work, at 5 to 13 seconds a report. With 330, a leak's report or a
+replacement runs out of memory, gets 500 and isn't saved.
 
 ## What's proved
 The proofs are about the network as its engineer entered it, and src/water.stet says what an open
@@ -105,12 +132,25 @@ of the rules in NOTES.md.
 
 **Choosing valves**
 - Closing the listed valves leaves no open path from any reservoir to the leak (1).
-- No list has a valve that's stuck open, and an active repair lets go of no other valve of the
-  network. A leak is `cannot_isolate` just when water would reach it with all the rest closed (2).
+- No list has a valve that's stuck open. A leak is `cannot_isolate` just when water would reach it
+  with all the rest closed (2).
+- If a repair's nearest valves isolate its leak and are all `closed`, it holds just those. Otherwise
+  it lets go of no valve of the network, unless that's stuck open (13).
 - A list gains the nearest valves that can be closed, if those isolate the leak, and no others.
 - A leak's first list keeps water wherever any safe choice of valves would, whichever valves are
   closed already (6).
 - A replacement or a report on a valve only succeeds if it goes on to bring the repairs up to date.
+
+**Turning valves and digging**
+- A position that a crew sends is only saved after a check. That refuses just the opening of a valve
+  that an active repair holds or that's stuck closed, and the closing of one that's stuck open (11).
+- A replacement's valves have the positions that they had, except that a `closed` one that has moved
+  is `unknown`.
+- A repair's `to_close` has just those of its valves that aren't `closed`, and it's `safe_to_dig`
+  just when it's enclosed and has none. No water can then reach its leak, even if every valve that
+  isn't `closed` is really open (10), and those on `to_open` are opened too (11).
+- The outage's `to_open` has just the working valves that aren't `open` and that no active repair
+  holds (11, 12). A finished repair's has just those of them that are on its `reopen`.
 
 **What people are told**
 - A crew's closing list, and the outage's, have just that repair's valves. A leak that can't be
@@ -118,28 +158,35 @@ of the rules in NOTES.md.
 - `also_close` has just the valves that repairs gained, and those of theirs that a replacement
   moved, if they should still be closed. With the lists from before the change, it covers the lists
   from after it, with each valve in the place where the network now has it (8).
-- A replacement's `cannot_isolate` has just the active repairs that have no closing list.
+- A replacement's `cannot_isolate` has just the active repairs that have no closing list, and its
+  `unsafe` has just those that aren't safe to dig.
 - A finished repair's `keep_closed` has just those of its valves that an active repair needs or
   that are stuck closed. Its `reopen` has all the others, except any that's stuck open (3). A
   valve's own `keep_closed` follows the same rule.
-- The outage has every active repair and closed valve, and names just the customers who have no
-  open path from a reservoir to any of their mains (4). A repair names just those whom it would
-  leave dry alone, or who would have water but for it.
+- The outage has every active repair, and every valve that's held, stuck closed or not `open`. It
+  names just the customers who have no path from a reservoir to any of their mains with those closed
+  (4, 12). A repair names just those whom it would leave dry alone, or who would have water but for
+  it while the `to_open` valves stay closed.
 - Each household is named and counted once (5).
 
 **Where the proofs stop.** They can't see what SQL does. So it's only tested that a network, its
-stuck valves and its repairs load as they were saved, and with that, that a loaded network is still
-valid and a loaded list still isolates its leak. It's also only tested that a new leak is given its
-list, that the lists which were worked out are the ones saved, and that a route passes the right
-rows and valves to the functions that build its reply, and sends what they return.
+valves' conditions and positions and its repairs load as they were saved, and with that, that a
+loaded network is still valid and a loaded list still isolates its leak. It's also only tested that
+a new leak is given its list, that the lists and positions which were worked out or checked are the
+ones saved, and that a route passes the right rows and valves to the functions that check it and
+build its reply, and sends what they return.
 
 ## What's only tested
 - Crews work on 40 random towns, and the lists in their replies are compared with a plain model of
   the water. Meanwhile the server is restarted, and an engineer adds, moves and removes valves,
   mains and reservoirs. The model says which of those changes have to be refused, and takes a valve
-  that has moved to be open until a crew is sent to it.
+  that has moved to be open until a crew is sent to it. Crews also turn valves, both from their
+  lists and at random, and the model says which repairs are then safe to dig, and which narrow.
+- The position that a report of a condition leaves, the positions of valves in old data, and the
+  choice between `in_use` and `stuck` are tested.
 - Changes to a network take turns, by a lock on its row. That's tested with crews who report at the
-  same time, also through two copies of the server, and with a replacement that races a report.
+  same time, also through two copies of the server, and with a replacement or the opening of a valve
+  that races a leak's report.
 - Roles (7), the form of an id, retries, keeping networks apart and the largest network are tested.
 - The database commits just the edits that leave networks whole (9). That's tested with random
   transactions by hand, and with two that race, at each isolation level.
@@ -150,7 +197,9 @@ rows and valves to the functions that build its reply, and sends what they retur
 On every commit, the database refuses:
 
 - to change a finished repair;
-- to let an active repair drop a valve, unless that's in its network and stuck open;
+- to let an active repair drop a valve, unless that's in its network, and either it's stuck open or
+  the repair is enclosed and left with just its nearest valves, all `closed` (13). The database finds
+  the nearest valves for itself;
 - to mark a valve as stuck open while an active repair still lists it;
 - to remove an active repair's main;
 - to leave a main without one of its nodes, or a valve without its main (9).
