@@ -115,7 +115,7 @@ takes about a second and entering the network takes 4 to 8.
 
 A closing list has no largest size, and each repair keeps its own copy. With 25,000 valves around
 one zone, 250 leaks in it work, at 5 to 13 seconds a report. With 330, a leak's report or a
-replacement runs out of memory, gets 500 and isn't saved.
+replacement runs out of memory and gets 500, though it may have been saved.
 
 ## What's proved
 The proofs are about the network as its engineer entered it, and src/water.stet says what an open
