@@ -1,15 +1,7 @@
 # Notes
 
 ## Open questions
-SPEC.md is silent on these. Each has the answer that the service gives today.
-
-- **Should a crew open a valve if a retry shows `keep_closed` false, but the valve as `closed`?**
-  That happens if someone closed it after the first try. A retry changes nothing, so the valve would
-  be open while it's recorded as `closed`, and a later repair could wrongly be safe to dig. README.md
-  tells crews to send a new request first.
-- **May a replacement leave out a valve that's `closed` or `unknown`, if no repair holds it?** It
-  may, and its position goes with it. So a closed valve that's only given a new id counts as `open`,
-  and those behind it are no longer named.
+None.
 
 ## Rules that must always hold
 1. Once I've closed the listed valves, no water can get from any reservoir to my leak.
@@ -59,7 +51,8 @@ SPEC.md is silent on these. Each has the answer that the service gives today.
 - Two reports of a leak in one main are two repairs. Finishing a repair twice changes nothing.
 - Replacing a network keeps its repairs, and the conditions of valves that keep their ids. It's
   refused if it leaves out an active repair's main or one of its valves, even one that the repair
-  would then let go of. If two engineers replace it, the later one wins.
+  would then let go of. It may leave out any other valve, whatever its position. If two engineers
+  replace it, the later one wins.
 - If a replacement moves a valve, and also narrows the last repair that held it, the valve isn't on
   `also_close`.
 - A valve that a repair has let go of isn't on its `reopen` or its `to_open` once it's finished.

@@ -90,9 +90,9 @@ may. A write with an `Idempotency-Key` header is safe to retry. A paged list tak
 | `finished` | Its valves to `reopen`, those of them left `to_open`, and those to `keep_closed` |
 
 **Send `closed` just after closing a valve, and `open` just before opening one.** Open it only if
-the reply has `keep_closed` false. A retry changes nothing, so if its reply doesn't show the valve as
-`open`, first send that again with a new key. Opening a valve that an active repair holds gets 409
-`in_use`. Otherwise, turning one that's stuck the other way gets 409 `stuck`.
+the reply shows it as `open`, with `keep_closed` false. A retry changes nothing, so if its reply shows
+another position, send `open` again with a new key. Opening a valve that an active repair holds gets
+409 `in_use`. Otherwise, turning one that's stuck the other way gets 409 `stuck`.
 
 A new valve is `open`. One that's reported as stuck is where it stuck, and stays there when it's
 mended. A repair is safe to dig when it's `enclosed` and all of its valves are `closed`. The outage
@@ -108,6 +108,10 @@ can't know whether that's still the same real valve. So if an active repair has 
 It also keeps its condition: a stuck valve's id, given to a different valve, takes the condition
 with it. Give a different valve a new id, or report it as `working`. A `closed` valve that moves
 becomes `unknown`, even if it's stuck.
+
+**Engineers: a valve that a replacement leaves out takes its position with it.** Any valve that no
+active repair holds may be left out, even a closed one. So a closed valve that's only renamed counts
+as `open`, and those behind it aren't named, until it's reported as closed again under its new id.
 
 A network can have 1,000 reservoirs, 50,000 junctions, 50,000 mains, 100,000 valves and 200,000
 customers, in up to 32 MiB of JSON, and 1,000 active repairs. At that size, on four cores, a report
