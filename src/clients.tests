@@ -48,6 +48,10 @@ pub fn turn(crew: TestClient, valve: Str, position: Position) -> Reply {
   )
 }
 
+pub fn undo(crew: TestClient, valve: Str) -> Reply {
+  crew.post("/networks/town/valves/{valve}/position/undo", "")
+}
+
 pub fn close(crew: TestClient, valves: [Str]) {
   for valve in valves { expect turn(crew, valve, :closed).status() == 200 }
 }

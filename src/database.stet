@@ -367,5 +367,11 @@ pub Migrations is db.Schema {
         """,
     ),
     db_rules.drop("repair_only_drops_stuck_valves"),
+    // A position that was sent before this can't be taken back. An older build mustn't start after
+    // this, since it would change a valve and leave an `undo_to` that's out of date.
+    db.step(
+      "add_valve_undo_to",
+      "alter table valve add undo_to text check (undo_to in ('open', 'closed', 'unknown'))",
+    ).block_rollback(),
   ]
 }

@@ -44,6 +44,7 @@ claim never uses access.Locked.valves except [
   networks.enter_network,
   valves.report_condition,
   valves.report_position,
+  valves.undo_position,
 ]
 
 fn add_routes(edit router: http.Router<Text>) {

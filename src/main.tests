@@ -9,7 +9,7 @@ import server/scenarios { TestClient, anonymous, becomes_true, checkpoint, kill,
 import server/test_db
 import ./clients {
   add_user, admin, admin_token, close, finish, is_conflict, report_leak, report_valve, set_up_town,
-  turn,
+  turn, undo,
 }
 import ./field_day
 import ./hand_edits
@@ -602,30 +602,34 @@ test "a closed valve that moves becomes unknown, even if it's stuck, and an open
   })
 }
 
-// Starts the server on two copies of the gardens, as they were saved before valves had positions.
+// Two copies of the gardens, for tests of what an older build saved.
+const old_gardens: List<Sql> = [
+  "insert into network (name) values ('town'), ('other')",
+  """
+    insert into node select id, node, node = 'molteno'
+    from network, unnest(array['molteno', 'a', 'b']) node
+    """,
+  """
+    insert into main select id, mains.* from network,
+      (values ('kloof', 'molteno', 'a'), ('orange', 'molteno', 'b'), ('mill', 'a', 'b')) mains
+    """,
+  """
+    insert into valve select id, valves.* from network,
+      (values ('v1', 'kloof', 'molteno'), ('v2', 'kloof', 'a'), ('v3', 'mill', 'b')) valves
+    """,
+  """
+    insert into customer values
+      (1, '12-kloof', 'household', array['kloof']), (1, 'clinic', 'priority_site', array['mill'])
+    """,
+]
+
+// Starts the server on those, as they were saved before valves had positions.
 // In "town", kloof is being repaired and v3 is stuck closed. In "other", the repair has finished.
 fn with_old_gardens(scene: fn()) {
   test_db.run(
     main,
     database.Migrations.steps[..20],
-    inserts: [
-      "insert into network (name) values ('town'), ('other')",
-      """
-        insert into node select id, node, node = 'molteno'
-        from network, unnest(array['molteno', 'a', 'b']) node
-        """,
-      """
-        insert into main select id, mains.* from network,
-          (values ('kloof', 'molteno', 'a'), ('orange', 'molteno', 'b'), ('mill', 'a', 'b')) mains
-        """,
-      """
-        insert into valve select id, valves.* from network,
-          (values ('v1', 'kloof', 'molteno'), ('v2', 'kloof', 'a'), ('v3', 'mill', 'b')) valves
-        """,
-      """
-        insert into customer values
-          (1, '12-kloof', 'household', array['kloof']), (1, 'clinic', 'priority_site', array['mill'])
-        """,
+    inserts: old_gardens + [
       "update valve set condition = 'stuck_closed' where network_id = 1 and id = 'v3'",
       """
         insert into repair (network_id, main, status, valves, finished_at) values
@@ -948,6 +952,151 @@ test "the database lets a repair narrow to its nearest valves once they're close
   })
 }
 
+// ## Taking back a position
+
+test "a crew takes back a slip on a valve that a repair holds, and only once" {
+  with_server(() => {
+    (crew, repair) = set_up_kloof_leak()
+    close(crew, ["v1", "v2"])
+    expect is_conflict(turn(crew, "v2", :open), "in_use")
+
+    undone = undo(crew, "v2")
+    expect undone.status() == 200 and undone.text_at("valve.position") == "open"
+    expect undone.json_at("valve.keep_closed") == "true"
+    expect crew.get(repair).json_at("closing_list") == `["v1","v2"]`
+    expect digging(crew, repair) == `unsafe ["v2"]`
+
+    expect is_conflict(undo(crew, "v2"), "nothing_to_undo")
+    close(crew, ["v2"])
+    expect digging(crew, repair) == "safe []"
+  })
+}
+
+test "the outage no longer names those whom a slip seemed to cut off" {
+  with_server(() => {
+    crew = set_up_town(sample.gardens())
+    close(crew, ["v1", "v3"])
+    expect crew.get("/networks/town/outage").json_at("affected")
+      == `{"household_count":1,"households":["12-kloof"],"tanker_sites":["clinic"]}`
+
+    undone = undo(crew, "v3")
+    expect positions(crew) == "closed open open"
+    expect undone.json_at("outage.closed_valves") == `["v1"]`
+    expect undone.json_at("outage.to_open") == `["v1"]`
+    expect undone.json_at("outage.affected")
+      == `{"household_count":0,"households":[],"tanker_sites":[]}`
+  })
+}
+
+test "a valve whose opening is taken back is to be opened again" {
+  with_server(() => {
+    (crew, repair) = set_up_kloof_leak()
+    close(crew, ["v1", "v2"])
+    _ = crew.post("{repair}/finish", "")
+    expect turn(crew, "v2", :open).json_at("outage.affected")
+      == `{"household_count":0,"households":[],"tanker_sites":[]}`
+
+    undone = undo(crew, "v2")
+    expect undone.text_at("valve.position") == "closed"
+    expect crew.get(repair).json_at("to_open") == `["v1","v2"]`
+    expect undone.json_at("outage.to_open") == `["v1","v2"]`
+    expect undone.json_at("outage.affected.households") == `["12-kloof"]`
+
+    expect is_conflict(undo(crew, "v2"), "nothing_to_undo")
+    expect positions(crew) == "closed closed open"
+  })
+}
+
+test "a repair that a slip has narrowed doesn't get its other valves back" {
+  with_server(() => {
+    (crew, repair) = set_up_wide_repair()
+    close(crew, ["v2"])
+    expect crew.get(repair).json_at("closing_list") == `["v1","v2"]`
+
+    undone = undo(crew, "v2")
+    expect undone.text_at("valve.position") == "open"
+    expect crew.get(repair).json_at("closing_list") == `["v1","v2"]`
+    expect digging(crew, repair) == `unsafe ["v2"]` and undone.json_at("outage.to_open") == `["v3"]`
+  })
+}
+
+test "a repair narrows when an undo leaves the last of its nearest valves closed" {
+  with_server(() => {
+    crew = set_up_town(sample.gardens())
+    close(crew, ["v1", "v2"])
+    _ = turn(crew, "v1", :open)
+    repair = start_repair(crew, "kloof")
+    _ = (report_valve(crew, "v2", :stuck_open), report_valve(crew, "v2", :working))
+    close(crew, ["v2"])
+    expect crew.get(repair).json_at("closing_list") == `["v1","v2","v3"]`
+
+    expect undo(crew, "v1").text_at("valve.position") == "closed"
+    expect crew.get(repair).json_at("closing_list") == `["v1","v2"]`
+  })
+}
+
+test "a late retry of an undo doesn't take back a later position" {
+  with_server(() => {
+    crew = set_up_town(sample.gardens())
+    retrying = crew.with_header("idempotency-key", "k")
+    close(crew, ["v3"])
+    expect undo(retrying, "v3").status() == 200
+
+    close(crew, ["v3"])
+    again = undo(retrying, "v3")
+    expect again.status() == 200 and again.text_at("valve.position") == "closed"
+    expect undo(crew, "v3").text_at("valve.position") == "open"
+  })
+}
+
+test "an undo has to come from a crew, and be of a valve that was sent a position in that network" {
+  with_server(() => {
+    crew = set_up_town(sample.gardens())
+    close(crew, ["v3"])
+    expect undo(add_user("planner", :planner), "v3").status() == 403
+    expect is_conflict(undo(crew, "v1"), "nothing_to_undo")
+    expect undo(crew, "nowhere").status() == 404
+
+    elsewhere = "/networks/other/valves/v3/position/undo"
+    expect crew.post(elsewhere, "").status() == 404
+    expect admin().put("/networks/other", json.encode(sample.gardens())).status() == 201
+    expect is_conflict(crew.post(elsewhere, ""), "nothing_to_undo")
+    expect positions(crew) == "open open closed"
+  })
+}
+
+test "when two crews take back a position at once, just one of them does" {
+  with_server(() => {
+    crews = [set_up_town(sample.gardens()), add_user("other", :crew)]
+    close(crews[0], ["v3"])
+    replies = simulate(only: [], () => tasks.map_index(2, i => undo(crews[i], "v3")))
+    expect replies.count(reply => reply.status() == 200) == 1
+    expect replies.count(reply => is_conflict(reply, "nothing_to_undo")) == 1
+    expect positions(crews[0]) == "open open open"
+  })
+}
+
+test "a position that was sent before the upgrade can't be taken back" {
+  test_db.run(
+    main,
+    database.Migrations.steps[..25],
+    inserts: old_gardens + ["update valve set position = 'closed' where id = 'v3'"],
+    () => {
+      expect is_conflict(undo(admin(), "v3"), "nothing_to_undo")
+      expect positions(admin()) == "open open closed"
+      expect turn(admin(), "v3", :open).status() == 200
+      expect undo(admin(), "v3").text_at("valve.position") == "closed"
+    },
+  )
+}
+
+test "a valve that was unknown before a slip is unknown again" {
+  with_old_gardens(() => {
+    close(admin(), ["v1"])
+    expect undo(admin(), "v1").text_at("valve.position") == "unknown"
+  })
+}
+
 // ## Keeping a saved network whole
 
 test "the database refuses to leave a main without a node, or a valve without its main" {
@@ -1065,7 +1214,8 @@ fn set_up_roles(name: Str) -> Customer {
 
   id = report_leak(crew, "ab").int_at("id")
   _ = (report_leak(crew, "spur"), report_valve(crew, "ab-b", :stuck_open), finish(crew, id))
-  close(crew, ["spur-c"])
+  close(crew, ["spur-c", "cd-c"])
+  expect undo(crew, "cd-c").status() == 200
   for path in ["", "/outage", "/repairs", "/repairs/{id}", "/valves/ab-b"] {
     expect planner.get("/networks/town{path}").status() == 200
   }

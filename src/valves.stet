@@ -4,18 +4,20 @@ import json { Json }
 import server/db { NoNote, Tx }
 import server/http { Noted, SignedIn }
 import server/verbs { Verbs }
-import ./access { Crew, Network }
+import ./access { Crew, Locked, Network }
 import ./advice
 import ./layout { Name, Valve }
 import ./layout_rows
 import ./operations { Condition, Operations, Position, stuck_at }
 import ./operations_rows
 import ./outage { Outage }
+import ./tracking { Tracked }
 
 pub fn add_routes(edit router: http.Router<Text>) {
   router.query("GET /networks/:name/valves/:id", show_valve)
   router.change_then("PUT /networks/:name/valves/:id", report_condition, show_reported)
   router.change_then("PUT /networks/:name/valves/:id/position", report_position, show_turned)
+  router.change_then("POST /networks/:name/valves/:id/position/undo", undo_position, show_turned)
 }
 
 data Details is Json {
@@ -44,6 +46,17 @@ fn details(edit tx: Tx, network: Network, operations: Operations, id: Text) -> D
 fn show_valve(user: SignedIn<Text>, edit tx: Tx, name: Name, id: Name) -> Details {
   network = access.find_network(edit tx, user, name)
   details(edit tx, network, operations_rows.load(edit tx, network), id)
+}
+
+fn find_tracked(edit tx: Tx, locked: Locked, id: Text) -> Tracked {
+  error.found(tx.find<Tracked>(locked.network.valves(), id))
+}
+
+fn save(edit tx: Tx, locked: Locked, valve: Tracked) {
+  tx.must_change("""
+    update {locked.valves()} set position = {valve.position}, undo_to = {valve.undo_to}
+    where id = {valve.id}
+    """)
 }
 
 data Report is Json { condition: Condition }
@@ -119,9 +132,7 @@ fn report_position(
 
   locked = access.lock_network(edit tx, crew, name)
   check_turn(operations_rows.load(edit tx, locked.network), id, report.position)
-  tx.must_change(
-    "update {locked.valves()} set position = {report.position.position} where id = {id}"
-  )
+  save(edit tx, locked, find_tracked(edit tx, locked, id).sent(report.position.position))
 
   // This may be the last of a repair's nearest valves.
   layout = layout_rows.load_without_customers(edit tx, locked.network)
@@ -143,6 +154,23 @@ fn check_turn(operations: Operations, id: Text, turn: Turn) {
   if stuck_at(operations.condition(id)) is some(position) and position != turn.position {
     fail error.conflict("that valve is stuck, so report it as working first", code: "stuck")
   }
+}
+
+// Nobody turns anything, so this is allowed while a repair holds the valve.
+fn undo_position(crew: Crew, edit tx: Tx, name: Name, id: Name) -> Noted<NoNote, ValveKey> {
+  claim if succeeds {
+    after access.Locked.valves(_) returned _ { operations_rows.update_repairs returned _ }
+  }
+
+  locked = access.lock_network(edit tx, crew, name)
+  restored = find_tracked(edit tx, locked, id).undone()
+    else fail error.conflict("that valve has no position to take back", code: "nothing_to_undo")
+  save(edit tx, locked, restored)
+
+  // A valve that's `closed` again may be the last of a repair's nearest valves.
+  layout = layout_rows.load_without_customers(edit tx, locked.network)
+  _ = operations_rows.update_repairs(edit tx, locked, layout)
+  Noted { note: (), reply: ValveKey { network: name, valve: id } }
 }
 
 data Turned is Json { valve: Details, outage: Outage }
