@@ -1065,6 +1065,47 @@ test "an undo has to come from a crew, and be of a valve that was sent a positio
   })
 }
 
+test "another crew takes back a position that was sent twice, after a replacement and a restart" {
+  with_server(() => {
+    close(set_up_town(sample.gardens()), ["v3", "v3"])
+    expect admin().put("/networks/town", json.encode(sample.gardens())).status() == 200
+    kill()
+    start([])
+
+    undone = undo(add_user("other", :crew), "v3")
+    expect undone.status() == 200 and undone.text_at("valve.position") == "open"
+    expect undone.json_at("outage.closed_valves") == "[]"
+  })
+}
+
+test "an undo doesn't make a repair safe with a valve that was only closed before it moved" {
+  with_server(() => {
+    crew = set_up_town(sample.gardens())
+    close(crew, ["v1", "v2", "v3"])
+    _ = (turn(crew, "v1", :open), turn(crew, "v2", :open))
+    body = gardens_with([("v1", "kloof", "molteno"), ("v2", "mill", "b"), ("v3", "mill", "a")])
+    expect admin().put("/networks/town", body).status() == 200
+    expect positions(crew) == "open open unknown"
+
+    for valve in ["v1", "v2", "v3"] { expect undo(crew, valve).status() == 200 }
+
+    expect positions(crew) == "closed unknown open"
+    close(crew, ["v3"])
+    expect digging(crew, start_repair(crew, "mill")) == `unsafe ["v2"]`
+  })
+}
+
+test "a valve that's left out and put back is open, with nothing to take back" {
+  with_server(() => {
+    crew = set_up_town(sample.gardens())
+    close(crew, ["v3"])
+    without_v3 = gardens_with([("v1", "kloof", "molteno"), ("v2", "kloof", "a")])
+    expect admin().put("/networks/town", without_v3).status() == 200
+    expect admin().put("/networks/town", json.encode(sample.gardens())).status() == 200
+    expect is_conflict(undo(crew, "v3"), "nothing_to_undo") and positions(crew) == "open open open"
+  })
+}
+
 test "when two crews take back a position at once, just one of them does" {
   with_server(() => {
     crews = [set_up_town(sample.gardens()), add_user("other", :crew)]
