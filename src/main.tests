@@ -15,6 +15,7 @@ import ./field_day
 import ./hand_edits
 import ./layout
 import ./sample
+import ./operations
 
 with scenarios
 
@@ -1103,6 +1104,62 @@ test "a valve that's left out and put back is open, with nothing to take back" {
     expect admin().put("/networks/town", without_v3).status() == 200
     expect admin().put("/networks/town", json.encode(sample.gardens())).status() == 200
     expect is_conflict(undo(crew, "v3"), "nothing_to_undo") and positions(crew) == "open open open"
+  })
+}
+
+test "an undo doesn't close a valve that has since stuck open, even once it's mended" {
+  with_server(() => {
+    crew = set_up_town(sample.gardens())
+    close(crew, ["v1", "v2"])
+    _ = (turn(crew, "v2", :open), report_valve(crew, "v2", :stuck_open))
+    condition = each(operations.Condition.stuck_open, :working)
+    _ = report_valve(crew, "v2", condition)
+
+    undone = undo(crew, "v2")
+    expect undone.text_at("valve.position") == "open"
+    expect undone.text_at("valve.condition") == condition.name
+    expect undone.json_at("outage.affected.households") == "[]"
+    expect is_conflict(undo(crew, "v2"), "nothing_to_undo")
+
+    _ = report_valve(crew, "v2", :working)
+    expect digging(crew, start_repair(crew, "kloof")) == `unsafe ["v2"]`
+  })
+}
+
+test "an undo doesn't open a valve that has since stuck closed, so those behind it stay named" {
+  with_server(() => {
+    crew = set_up_town(sample.gardens())
+    close(crew, ["v1", "v3"])
+    _ = report_valve(crew, "v3", :stuck_closed)
+    if each(true, false) { _ = report_valve(crew, "v3", :working) }
+    expect undo(crew, "v3").text_at("valve.position") == "closed"
+
+    mended = report_valve(crew, "v3", :working)
+    expect mended.json_at("outage.to_open") == `["v1","v3"]`
+    expect mended.json_at("outage.affected.tanker_sites") == `["clinic"]`
+  })
+}
+
+test "a report of a condition is nothing to take back, and `working` leaves an undo as it was" {
+  with_server(() => {
+    crew = set_up_town(sample.gardens())
+    close(crew, ["v1"])
+    _ = (report_valve(crew, "v1", :working), report_valve(crew, "v3", :stuck_closed))
+    expect is_conflict(undo(crew, "v3"), "nothing_to_undo")
+    expect undo(crew, "v1").status() == 200 and positions(crew) == "open open closed"
+  })
+}
+
+test "a slip on a valve that's stuck closed and has moved is taken back to unknown" {
+  with_server(() => {
+    crew = set_up_town(sample.gardens())
+    _ = report_valve(crew, "v2", :stuck_closed)
+    expect admin().put("/networks/town", gardens_with_v2_for_v3()).status() == 200
+    close(crew, ["v2"])
+
+    undone = undo(crew, "v2")
+    expect undone.text_at("valve.position") == "unknown"
+    expect undone.text_at("valve.condition") == "stuck_closed"
   })
 }
 

@@ -1,6 +1,6 @@
 // What's on record of one valve's position, with enough to take back the last that a crew sent.
 import sql { Row }
-import ./operations { Position }
+import ./operations { Condition, Position, stuck_at }
 
 // `undo_to` is none if there's nothing to take back.
 pub data Tracked is Row { id: Text, position: Position, undo_to: Position? }
@@ -24,4 +24,23 @@ pub fn Tracked.undone(self) -> Tracked? {
   claim if result is some(back) { back.id == @id and back.undo_to is none }
 
   Tracked { id: @id, position: try @undo_to, undo_to: none }
+}
+
+// A valve is where it stuck, whatever was sent for it before.
+pub fn Tracked.reported(self, condition: Condition) -> Tracked {
+  claim result.id == @id and result.position == (stuck_at(condition) else @position)
+  claim (result.undo_to is none) == (@undo_to is none)
+  claim if condition is :working { result == self }
+
+  // No undo has a valve that stuck open hold water back, or hides one that stuck closed.
+  claim if result.undone() is some(back) {
+    (condition != :stuck_open or back.position is :open)
+      and (condition != :stuck_closed or back.position != :open)
+  }
+
+  claim if condition is :stuck_closed and @undo_to != some(:open) { result.undo_to == @undo_to }
+
+  position = stuck_at(condition) else return self
+  undo_to = @undo_to.map(to => if to is :unknown and position is :closed { to } else { position })
+  Tracked { id: @id, position, undo_to }
 }

@@ -78,9 +78,10 @@ fn report_condition(
   }
 
   locked = access.lock_network(edit tx, crew, name)
+  valve = find_tracked(edit tx, locked, id).reported(report.condition)
   tx.must_change("""
     update {locked.valves()}
-    set condition = {report.condition}, position = coalesce({stuck_at(report.condition)}, position)
+    set condition = {report.condition}, position = {valve.position}, undo_to = {valve.undo_to}
     where id = {id}
     """)
   layout = layout_rows.load_without_customers(edit tx, locked.network)
