@@ -1,15 +1,20 @@
 // Crews work on a random town, and turn its valves, both as the server tells them to and on a
-// whim. After each step, the town's water is compared with what the server says of it.
+// whim, and take positions back. After each step, the town's water is compared with what the server
+// says of it.
 import json { Json }
 import random
 import server/scenarios { Reply, TestClient, kill, start }
-import ./clients { add_user, admin, finish, is_conflict, report_leak, report_valve, turn }
+import ./clients { add_user, admin, finish, is_conflict, report_leak, report_valve, turn, undo }
 import ./model { Town }
 import ./operations { Condition, Position }
 import ./random_towns
 
 data Job { id: Int, main: Int, valves: Set<Text> }
 data Shutdown is Json { id: Int, status: Text }
+
+// A position that can be taken back: where the valve was before it, and what has happened since.
+type Event = stuck_open | stuck_closed | moved
+data Sent { before: Position, since: List<Event> = [] }
 
 type Day {
   rng: random.Rng,
@@ -23,6 +28,7 @@ type Day {
   unsure: Set<Text> = Set(),  // those that may be open or closed
   stuck_open: Set<Text> = Set(),
   stuck_closed: Set<Text> = Set(),
+  last_sent: Map<Text, Sent> = Map(),
 }
 
 pub fn play(seed: u64, steps: Int) {
@@ -32,7 +38,7 @@ pub fn play(seed: u64, steps: Int) {
 
   var day = Day { rng, crew: add_user("crew", :crew), town }
   for _ in 0..steps {
-    match day.rng.below(23) {
+    match day.rng.below(27) {
       0..=3 => day.find_leak()
       4..=6 => day.finish_job()
       7..=9 => day.try_valve()
@@ -40,6 +46,7 @@ pub fn play(seed: u64, steps: Int) {
       15..=17 => day.turn_any_valve()
       18..=20 => day.close_a_list()
       21 => day.give_water_back()
+      22..=25 => day.take_back()
       else => {
         kill()
         start([])
@@ -107,11 +114,13 @@ fn Day.try_valve(edit self) {
   if condition is :stuck_open {
     @stuck_open.add(valve)
     @leave(valve, :open)
+    @note(valve, :stuck_open)
   }
 
   if condition is :stuck_closed {
     @stuck_closed.add(valve)
     @leave(valve, :closed)
+    @note(valve, :stuck_closed)
   }
 
   if condition is :stuck_closed or reply.json_at("valve.keep_closed") == "true" {
@@ -131,6 +140,15 @@ fn Day.leave(edit self, valve: Text, position: Position) {
   @unsure.swap_remove(valve)
   @shut.swap_remove(valve)
   if position is :closed { @shut.add(valve) }
+  if position is :unknown { @unsure.add(valve) }
+}
+
+fn Day.position(self, valve: Text) -> Position {
+  if @shut.has(valve) { :closed } else if @unsure.has(valve) { :unknown } else { :open }
+}
+
+fn Day.note(edit self, valve: Text, event: Event) {
+  if edit @last_sent.get(valve) is some(sent) { sent.since.push(event) }
 }
 
 fn Day.turn_valve(edit self, valve: Text, position: Position) {
@@ -142,6 +160,7 @@ fn Day.turn_valve(edit self, valve: Text, position: Position) {
     expect is_conflict(reply, "stuck")
   } else {
     expect reply.status() == 200 and reply.text_at("valve.position") == position.name
+    if position != @position(valve) { @last_sent[valve] = Sent { before: @position(valve) } }
     @leave(valve, position)
   }
 }
@@ -152,6 +171,40 @@ fn Day.turn_any_valve(edit self) {
   valve = valves[@rng.below(valves.size)]
   position = [Position.open, :closed][@rng.below(2)]
   @turn_valve(valve, position)
+}
+
+fn Sent.taken_back(self) -> Position {
+  var position = @before
+  for event in @since {
+    match event {
+      :stuck_open => position = :open
+      :stuck_closed => if position is :open { position = :closed }
+      :moved => if position is :closed { position = :unknown }
+    }
+  }
+
+  position
+}
+
+fn Day.take_back(edit self) {
+  // Most undos are of a valve that has something to take back.
+  valves = if @rng.below(4) > 0 { @last_sent.keys() } else { @town.valves() }
+  if valves.is_empty() { return }
+  valve = valves[@rng.below(valves.size)]
+  reply = undo(@crew, valve)
+  if @last_sent.swap_remove(valve) is some(sent) {
+    expect reply.status() == 200 and reply.text_at("valve.position") == sent.taken_back().name
+    @leave(valve, sent.taken_back())
+  } else {
+    expect is_conflict(reply, "nothing_to_undo")
+  }
+
+  for id in @town.valves() {
+    shown = @crew.get("/networks/town/valves/{id}")
+    expect shown.text_at("position") == @position(id).name
+    expect (shown.text_at("condition") == "stuck_open") == @stuck_open.has(id)
+    expect (shown.text_at("condition") == "stuck_closed") == @stuck_closed.has(id)
+  }
 }
 
 fn Day.close_a_list(edit self) {
@@ -197,6 +250,9 @@ fn Day.replace_town(edit self) {
     @closed.remove_all(@moved.difference(@stuck_closed))
     @unsure = @unsure.union(@shut.intersection(@moved)).intersection(valves)
     @shut = @shut.difference(@moved).intersection(valves)
+    @last_sent.retain((valve, _) => valves.has(valve))
+    for valve in copy @moved { @note(valve, :moved) }
+
     @town = town
     @stuck_open.retain_all(valves)
     @stuck_closed.retain_all(valves)
