@@ -35,6 +35,7 @@ def use_every_route(server):
     server.call("PUT", f"{SUBURB}/valves/e1-1.to", {"condition": "working"})
     for valve in repair["closing_list"]:
         server.call("PUT", f"{SUBURB}/valves/{valve}/position", {"position": "closed"})
+    server.call("POST", f"{SUBURB}/valves/e1-1.to/position/undo")
     for path in ("", "/outage", "/repairs", f"/repairs/{repair['id']}", "/valves/e1-1.to"):
         server.call("GET", SUBURB + path)
     server.call("PUT", SUBURB, suburb)

@@ -45,6 +45,11 @@ with running() as server:
     opened = call("PUT", "/valves/e81-80.from/position", {"position": "open"})["outage"]
     assert opened["to_open"] == ["s81-79.to", "s81-80.from"]
 
+    undone = call("POST", "/valves/e81-80.from/position/undo")["outage"]
+    assert undone["to_open"] == stuck["also_close"]
+    undone = call("POST", "/valves/e80-80.to/position/undo")["outage"]
+    assert undone["repairs"][0]["to_close"] == ["e80-80.to"]
+
     city["junctions"].append("one-too-many")
     assert call("PUT", "", city, 400)["field"] == "junctions"
 
