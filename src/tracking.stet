@@ -18,7 +18,7 @@ pub fn Tracked.sent(self, position: Position) -> Tracked {
 }
 
 pub fn Tracked.undone(self) -> Tracked? {
-  claim (result is none) == (@undo_to is none)
+  claim result?.position == @undo_to
 
   // It goes back one step only.
   claim if result is some(back) { back.id == @id and back.undo_to is none }
@@ -28,9 +28,12 @@ pub fn Tracked.undone(self) -> Tracked? {
 
 // A valve is where it stuck, whatever was sent for it before.
 pub fn Tracked.reported(self, condition: Condition) -> Tracked {
-  claim result.id == @id and result.position == (stuck_at(condition) else @position)
-  claim (result.undo_to is none) == (@undo_to is none)
-  claim if condition is :working { result == self }
+  claim result.id == @id and (result.undo_to is none) == (@undo_to is none)
+  claim match condition {
+    :working => result == self
+    :stuck_open => result.position is :open
+    :stuck_closed => result.position is :closed
+  }
 
   // No undo has a valve that stuck open hold water back, or hides one that stuck closed.
   claim if result.undone() is some(back) {
