@@ -17,9 +17,10 @@ what names it answers to. Several copies can share a database.
 `ADMIN_TOKEN` signs in as account 1, and changing it doesn't end a token that was issued to that
 account. To end one, call `POST /accounts/1/token` with `ADMIN_TOKEN`, and throw the new token away.
 
-**To upgrade from a build that has no valve positions, stop every copy of it first.** It doesn't keep
-them up to date, and it won't start again once this one has. The valves of active repairs start as
-`unknown` unless they're stuck closed, so crews have to report each as closed before it's safe to dig.
+**To upgrade from a build that has no undo, stop every copy of it first.** It doesn't keep what an
+undo restores up to date, and it won't start again once this one has. If it had no valve positions
+either, the valves of active repairs start as `unknown` unless they're stuck closed, so crews have to
+report each as closed before it's safe to dig.
 
 ## Try it
 In another shell with the same `ADMIN_TOKEN`, add an engineer, and enter a network:
@@ -79,6 +80,7 @@ may. A write with an `Idempotency-Key` header is safe to retry. A paged list tak
 | `GET /networks/:name/repairs/:id` | planner | Shows a repair as things are now |
 | `PUT /networks/:name/valves/:id` | crew | Reports a `condition`: `stuck_open`, `stuck_closed` or `working`. Answers with the `valve`, what to `also_close`, and the `outage` |
 | `PUT /networks/:name/valves/:id/position` | crew | Reports a `position`: `closed` or `open`. Answers with the `valve` and the `outage` |
+| `POST /networks/:name/valves/:id/position/undo` | crew | Takes back the last position that was sent for the valve. It has no body, and answers with the `valve` and the `outage` |
 | `GET /networks/:name/valves/:id` | planner | Shows a valve's `condition` and `position`, and whether to `keep_closed` |
 | `GET /networks/:name/outage` | planner | Shows the active repairs, the `closed_valves`, those `to_open`, and everyone who is dry |
 | `GET /healthz` | anyone | Says whether the server is ready |
@@ -93,6 +95,19 @@ may. A write with an `Idempotency-Key` header is safe to retry. A paged list tak
 the reply shows it as `open`, with `keep_closed` false. A retry changes nothing, so if its reply shows
 another position, send `open` again with a new key. Opening a valve that an active repair holds gets
 409 `in_use`. Otherwise, turning one that's stuck the other way gets 409 `stuck`.
+
+**If you sent a position for the wrong valve, undo it.** That gives the valve the position that it had
+before. It only corrects the record, so any crew may do it, even while a repair holds the valve. It
+goes back one step, and gets 409 `nothing_to_undo` if no position has been sent, or the last was taken
+back already or was sent to a build that had no undo.
+
+- **Don't undo a position that was refused, or that the valve already had.** Those don't count as
+  sent, so you'd take back an earlier one, which may be right. If you can't tell, ask whoever turned
+  the valve last.
+- A repair that has narrowed doesn't get its other valves back. If the reply shows that a repair is
+  no longer safe to dig, warn its crew.
+- A valve that has since stuck open stays `open`, and one that has since stuck closed doesn't go back
+  to `open`, even if it's been mended. One that has since moved is `unknown` in place of `closed`.
 
 A new valve is `open`. One that's reported as stuck is where it stuck, and stays there when it's
 mended. A repair is safe to dig when it's `enclosed` and all of its valves are `closed`. The outage
@@ -143,13 +158,20 @@ of the rules in NOTES.md.
 - A list gains the nearest valves that can be closed, if those isolate the leak, and no others.
 - A leak's first list keeps water wherever any safe choice of valves would, whichever valves are
   closed already (6).
-- A replacement or a report on a valve only succeeds if it goes on to bring the repairs up to date.
+- A replacement, a report on a valve or an undo only succeeds if it goes on to bring the repairs up
+  to date.
 
 **Turning valves and digging**
 - A position that a crew sends is only saved after a check. That refuses just the opening of a valve
   that an active repair holds or that's stuck closed, and the closing of one that's stuck open (11).
 - A replacement's valves have the positions that they had, except that a `closed` one that has moved
   is `unknown`.
+- Sending a valve a new position, and taking it back straight away, gives it the one that it had
+  before (14), and leaves nothing more to take back. Sending the one that it has changes nothing.
+- A report of a condition leaves a stuck valve where it stuck. An undo that follows it leaves one that
+  stuck open `open`, and never opens one that stuck closed.
+- A replacement keeps what an undo would restore, except that `closed` becomes `unknown` for a valve
+  that has moved.
 - A repair's `to_close` has just those of its valves that aren't `closed`, and it's `safe_to_dig`
   just when it's enclosed and has none. No water can then reach its leak, even if every valve that
   isn't `closed` is really open (10), and those on `to_open` are opened too (11).
@@ -174,8 +196,8 @@ of the rules in NOTES.md.
 - Each household is named and counted once (5).
 
 **Where the proofs stop.** They can't see what SQL does. So it's only tested that a network, its
-valves' conditions and positions and its repairs load as they were saved, and with that, that a
-loaded network is still valid and a loaded list still isolates its leak. It's also only tested that
+valves' conditions, positions and undos and its repairs load as they were saved, and with that, that
+a loaded network is still valid and a loaded list still isolates its leak. It's also only tested that
 a new leak is given its list, that the lists and positions which were worked out or checked are the
 ones saved, and that a route passes the right rows and valves to the functions that check it and
 build its reply, and sends what they return.
@@ -186,11 +208,13 @@ build its reply, and sends what they return.
   mains and reservoirs. The model says which of those changes have to be refused, and takes a valve
   that has moved to be open until a crew is sent to it. Crews also turn valves, both from their
   lists and at random, and the model says which repairs are then safe to dig, and which narrow.
-- The position that a report of a condition leaves, the positions of valves in old data, and the
-  choice between `in_use` and `stuck` are tested.
+- Those crews take positions back too. After each undo, every valve's position and condition is
+  compared with the model's (15).
+- The positions of valves in old data, that they can't be taken back, and the choice between `in_use`
+  and `stuck` are tested.
 - Changes to a network take turns, by a lock on its row. That's tested with crews who report at the
-  same time, also through two copies of the server, and with a replacement or the opening of a valve
-  that races a leak's report.
+  same time, also through two copies of the server, with two who undo at once, and with a replacement
+  or the opening of a valve that races a leak's report.
 - Roles (7), the form of an id, retries, keeping networks apart and the largest network are tested.
 - The database commits just the edits that leave networks whole (9). That's tested with random
   transactions by hand, and with two that race, at each isolation level.
