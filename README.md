@@ -142,6 +142,10 @@ path in one is. They hold for every valid network, which is one whose ids are un
 references make sense, and which has at most one valve at each end of a main. The numbers are those
 of the rules in NOTES.md.
 
+**The proofs take the record as true.** A wrong position, a wrong undo or a wrong report of
+`stuck_closed` can leave a valve `closed` that's really open. A repair can then show as safe to dig
+when it isn't, and the outage can name the wrong people.
+
 **Entering a network**
 - The check on a network passes just the valid ones, and no route saves any other.
 - No route saves a network that leaves out a main or a valve of the active repairs that it loaded,
@@ -158,23 +162,23 @@ of the rules in NOTES.md.
 - A list gains the nearest valves that can be closed, if those isolate the leak, and no others.
 - A leak's first list keeps water wherever any safe choice of valves would, whichever valves are
   closed already (6).
-- A replacement, a report on a valve or an undo only succeeds if it goes on to bring the repairs up
-  to date.
+- Every replacement, report on a valve and undo that succeeds runs the step that updates the repairs.
 
 **Turning valves and digging**
 - A position that a crew sends is only saved after a check. That refuses just the opening of a valve
   that an active repair holds or that's stuck closed, and the closing of one that's stuck open (11).
-- A replacement's valves have the positions that they had, except that a `closed` one that has moved
-  is `unknown`.
-- Sending a valve a new position, and taking it back straight away, gives it the one that it had
-  before (14), and leaves nothing more to take back. Sending the one that it has changes nothing.
-- A report of a condition leaves a stuck valve where it stuck. An undo that follows it leaves one that
-  stuck open `open`, and never opens one that stuck closed.
-- A replacement keeps what an undo would restore, except that `closed` becomes `unknown` for a valve
-  that has moved.
-- A repair's `to_close` has just those of its valves that aren't `closed`, and it's `safe_to_dig`
-  just when it's enclosed and has none. No water can then reach its leak, even if every valve that
-  isn't `closed` is really open (10), and those on `to_open` are opened too (11).
+- If a slip changed a valve's position, an undo straight afterwards restores the old one (14), and
+  leaves nothing more to take back. Sending the position that a valve already has changes nothing,
+  so an undo after that takes back an earlier one, if there is one.
+- A valve that's reported as stuck open becomes `open`, and an undo straight afterwards leaves it so.
+  One that's reported as stuck closed becomes `closed`, and such an undo never makes it `open`.
+- A replacement keeps each valve's position, and the one that an undo would restore. If the valve has
+  moved, `closed` becomes `unknown` in both.
+- A repair's `to_close` has just those of its valves that aren't `closed`. It's `safe_to_dig` just
+  when it's enclosed and has none left to close. No water can then reach its leak, even if every valve
+  that isn't `closed` is really open (10).
+- Opening the valves on `to_open` lets no water reach a repair that's safe to dig now (11). That
+  doesn't cover a crew still in the trench of one that has stopped being safe, as after an undo.
 - The outage's `to_open` has just the working valves that aren't `open` and that no active repair
   holds (11, 12). A finished repair's has just those of them that are on its `reopen`.
 
@@ -195,12 +199,15 @@ of the rules in NOTES.md.
   it while the `to_open` valves stay closed.
 - Each household is named and counted once (5).
 
-**Where the proofs stop.** They can't see what SQL does. So it's only tested that a network, its
-valves' conditions, positions and undos and its repairs load as they were saved, and with that, that
-a loaded network is still valid and a loaded list still isolates its leak. It's also only tested that
-a new leak is given its list, that the lists and positions which were worked out or checked are the
-ones saved, and that a route passes the right rows and valves to the functions that check it and
-build its reply, and sends what they return.
+**Where the proofs stop.** They cover how each answer is worked out, but not the SQL, nor most of the
+code that joins the steps. So these are only tested:
+- A network, its repairs, and its valves' conditions, positions and undos load as they were saved.
+  That includes that a loaded network is still valid, and a loaded list still isolates its leak.
+- A new leak is given its list. Updating the repairs saves the lists that the rules above call for,
+  and passes the valves that they gained on to `also_close`.
+- A position, an undo or a report of a condition applies its rule above to the right valve, and saves
+  the result.
+- Each check and reply is given the right data, and the reply that was worked out is the one sent.
 
 ## What's only tested
 - Crews work on 40 random towns, and the lists in their replies are compared with a plain model of
