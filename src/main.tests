@@ -1036,6 +1036,52 @@ test "a repair narrows when an undo leaves the last of its nearest valves closed
   })
 }
 
+test "an undo of the wrong valve doesn't make a repair safe to dig" {
+  with_server(() => {
+    crew = set_up_town(sample.gardens())
+    _ = (turn(crew, "v2", :closed), turn(crew, "v2", :open))
+    repair = start_repair(crew, "kloof")
+    close(crew, ["v1"])
+
+    undone = undo(crew, "v2")
+    expect undone.status() == 200 and digging(crew, repair) == `unsafe ["v2"]`
+    expect undone.text_at("valve.position") == "unknown"
+
+    close(crew, ["v2"])
+    expect digging(crew, repair) == "safe []"
+    expect undo(crew, "v2").text_at("valve.position") == "unknown"
+  })
+}
+
+test "an undo of a slip that changed nothing doesn't close a valve, though no repair holds it" {
+  with_server(() => {
+    crew = set_up_town(sample.gardens())
+    _ = (turn(crew, "v2", :closed), turn(crew, "v2", :open), turn(crew, "v2", :open))
+
+    undone = undo(crew, "v2")
+    expect undone.text_at("valve.position") == "unknown"
+    expect undone.json_at("outage.to_open") == `["v2"]`
+    expect undone.json_at("outage.affected")
+      == `{"household_count":0,"households":[],"tanker_sites":[]}`
+
+    close(crew, ["v1"])
+    expect digging(crew, start_repair(crew, "kloof")) == `unsafe ["v2"]`
+  })
+}
+
+test "an opening that an older build saved is taken back to unknown" {
+  test_db.run(
+    main,
+    database.Migrations.steps[..26],
+    inserts: old_gardens + ["update valve set undo_to = 'closed' where id = 'v3'"],
+    () => {
+      undone = undo(admin(), "v3")
+      expect undone.text_at("valve.position") == "unknown"
+      expect undone.json_at("outage.to_open") == `["v3"]`
+    },
+  )
+}
+
 test "a late retry of an undo doesn't take back a later position" {
   with_server(() => {
     crew = set_up_town(sample.gardens())
