@@ -3,6 +3,7 @@
 // says of it.
 import json { Json }
 import random
+import server/db
 import server/scenarios { Reply, TestClient, kill, start }
 import ./clients { add_user, admin, finish, is_conflict, report_leak, report_valve, turn, undo }
 import ./model { Town }
@@ -29,6 +30,7 @@ type Day {
   stuck_open: Set<Text> = Set(),
   stuck_closed: Set<Text> = Set(),
   last_sent: Map<Text, Sent> = Map(),
+  vouched: Set<Text> = Set(),  // those that a crew has called closed, since they last weren't
 }
 
 pub fn play(seed: u64, steps: Int) {
@@ -53,6 +55,7 @@ pub fn play(seed: u64, steps: Int) {
       }
     }
 
+    day.check_vouched()
     day.check_jobs()
     day.check_outage()
   }
@@ -119,6 +122,7 @@ fn Day.try_valve(edit self) {
 
   if condition is :stuck_closed {
     @stuck_closed.add(valve)
+    @vouched.add(valve)
     @leave(valve, :closed)
     @note(valve, :stuck_closed)
   }
@@ -161,6 +165,7 @@ fn Day.turn_valve(edit self, valve: Text, position: Position) {
   } else {
     expect reply.status() == 200 and reply.text_at("valve.position") == position.name
     if position != @position(valve) { @last_sent[valve] = Sent { before: @position(valve) } }
+    if position is :closed { @vouched.add(valve) }
     @leave(valve, position)
   }
 }
@@ -262,6 +267,14 @@ fn Day.replace_town(edit self) {
     expect json.decode<List<Int>>(reply.json_at("unsafe"))
       == @jobs.filter(job => not @is_safe(job)).map(job => job.id)
   }
+}
+
+// Whatever the step was, and whatever its rule says, each `closed` rests on a crew's word. This
+// reads the database, since no one request shows every valve's position.
+fn Day.check_vouched(edit self) {
+  on_record = Set.of(db.all<Text>("select id from valve where position = 'closed'"))
+  expect @vouched.has_all(on_record)
+  @vouched = on_record
 }
 
 fn Day.check_jobs(edit self) {

@@ -1344,7 +1344,11 @@ test "work on one network leaves another alone, though their ids are the same" {
 
 test "crews who do as they're told keep every leak isolated, and the outage is as reported" {
   set_time_limit(5m)
-  with_server(() => field_day.play(u64(each(0..40)), steps: 60))
+  with_server(() => {
+    with db.Pool = db.new_pool(), db.Db = test_db.of_scene() {
+      field_day.play(u64(each(0..40)), steps: 60)
+    }
+  })
 }
 
 // ## Roles

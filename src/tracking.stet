@@ -20,6 +20,9 @@ pub fn Tracked.sent(self, position: Position) -> Tracked {
 pub fn Tracked.undone(self) -> Tracked? {
   claim result?.position == @undo_to
 
+  // Only a crew at the valve can say that it's closed, so no undo makes it so.
+  claim if result is some(back) and back.position is :closed { @position is :closed }
+
   // It goes back one step only.
   claim if result is some(back) { back.id == @id and back.undo_to is none }
 

@@ -159,6 +159,13 @@ fn check_turn(operations: Operations, id: Text, turn: Turn) {
 
 // Nobody turns anything, so this is allowed while a repair holds the valve.
 fn undo_position(crew: Crew, edit tx: Tx, name: Name, id: Name) -> Noted<NoNote, ValveKey> {
+  // It saves no valve as `closed` that wasn't already.
+  claim before save(_, _, valve) {
+    last find_tracked returned was
+      and valve.id == was.id
+      and (valve.position != :closed or was.position is :closed)
+  }
+
   claim if succeeds {
     after access.Locked.valves(_) returned _ { operations_rows.update_repairs returned _ }
   }
