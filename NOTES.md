@@ -1,20 +1,7 @@
 # Notes
 
 ## Open questions
-SPEC.md and the tickets leave these open. Each has the answer that the service gives today.
-
-- **What should an undo do straight after a slip that changed nothing?** A position that the valve
-  already had doesn't count as sent, so the undo takes back the one before it, which may be another
-  crew's and right. Rule 14 then doesn't hold for that slip. If it was `open` for a valve that had
-  really been opened, the undo leaves a false `closed`, and a repair could wrongly be safe to dig.
-  The reply to a position doesn't say whether it changed anything. README.md warns crews.
-- **What should an undo restore, if the valve has since stuck or moved?** The position that it had
-  before, unless that would break rule 4 or 10. One that has stuck open stays `open`, and one that
-  has stuck closed doesn't go back to `open`, even once they're mended. One that has moved goes back
-  to `unknown` in place of `closed`. The undo still gets 200, and is used up.
-- **Should a valve stay off `to_open` if a slip narrowed the repair that held it?** It doesn't, since
-  a repair doesn't get its valves back. After the undo that repair isn't safe to dig, but opening the
-  valve can let water reach a crew that went into the trench earlier.
+None.
 
 ## Rules that must always hold
 1. Once I've closed the listed valves, no water can get from any reservoir to my leak.
@@ -38,9 +25,11 @@ SPEC.md and the tickets leave these open. Each has the answer that the service g
     the outage's `to_open`, and whoever it leaves dry is named.
 13. My repair lets go of a valve only if it's stuck open, or if my leak's nearest valves isolate it
     without that one and are all `closed`.
-14. If I take back a slip straight away, the valve has the position that it had before my slip. A
-    position that was refused, or that the valve already had, doesn't count as sent.
+14. If I take back a slip straight away, the valve has the position that it had before my slip, with
+    `unknown` in place of `closed`. A position that was refused, or that the valve already had,
+    doesn't count as sent.
 15. Taking back a position changes no other valve's position, and no valve's condition.
+16. A valve only becomes `closed` when a crew sends `closed` for it, or reports it as stuck closed.
 
 ## Other rules
 - An id is 1 to 64 ASCII letters, digits, `-`, `_` or `.`, and begins with a letter or digit. Case
@@ -77,6 +66,7 @@ SPEC.md and the tickets leave these open. Each has the answer that the service g
   an active repair holds is `unknown`, and the rest are `open`. The upgrade narrows no repair. One
   whose nearest valves are all stuck closed narrows at its network's next report or replacement.
 - An undo turns nothing, so rule 11 doesn't stop it from making a valve that a repair holds `open`.
+- An undo that leaves a valve where it stuck still gets 200, and is used up.
 - A report of a condition isn't a position that was sent, so it can't be taken back.
 - A valve that's left out of a network, and later put back, has nothing to take back.
 - A retry's `also_close` has the same valves as the first reply's, whether gained or moved, apart

@@ -101,6 +101,8 @@ before. It only corrects the record, so any crew may do it, even while a repair 
 goes back one step, and gets 409 `nothing_to_undo` if no position has been sent, or the last was taken
 back already or was sent to a build that had no undo.
 
+- An undo never changes a valve to `closed`. Where it would, the valve is `unknown` until a crew sends
+  its position.
 - **Don't undo a position that was refused, or that the valve already had.** Those don't count as
   sent, so you'd take back an earlier one, which may be right. If you can't tell, ask whoever turned
   the valve last.
@@ -142,9 +144,9 @@ path in one is. They hold for every valid network, which is one whose ids are un
 references make sense, and which has at most one valve at each end of a main. The numbers are those
 of the rules in NOTES.md.
 
-**The proofs take the record as true.** A wrong position, a wrong undo or a wrong report of
-`stuck_closed` can leave a valve `closed` that's really open. A repair can then show as safe to dig
-when it isn't, and the outage can name the wrong people.
+**The proofs take the record as true.** A wrong position or a wrong report of `stuck_closed` can leave
+a valve `closed` that's really open, and a repair can then show as safe to dig when it isn't. Those,
+or a wrong undo, can also have the outage name the wrong people.
 
 **Entering a network**
 - The check on a network passes just the valid ones, and no route saves any other.
@@ -167,9 +169,10 @@ when it isn't, and the outage can name the wrong people.
 **Turning valves and digging**
 - A position that a crew sends is only saved after a check. That refuses just the opening of a valve
   that an active repair holds or that's stuck closed, and the closing of one that's stuck open (11).
-- If a slip changed a valve's position, an undo straight afterwards restores the old one (14), and
-  leaves nothing more to take back. Sending the position that a valve already has changes nothing,
-  so an undo after that takes back an earlier one, if there is one.
+- If a slip changed a valve's position, an undo straight afterwards restores the old one, with
+  `unknown` in place of `closed` (14), and leaves nothing more to take back. Sending the position that
+  a valve already has changes nothing, so an undo after that takes back an earlier one, if there is one.
+- An undo saves a valve as `closed` only if it loaded it as `closed` (16).
 - A valve that's reported as stuck open becomes `open`, and an undo straight afterwards leaves it so.
   One that's reported as stuck closed becomes `closed`, and such an undo never makes it `open`.
 - A replacement keeps each valve's position, and the one that an undo would restore. If the valve has

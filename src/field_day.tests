@@ -178,7 +178,7 @@ fn Day.turn_any_valve(edit self) {
   @turn_valve(valve, position)
 }
 
-fn Sent.taken_back(self) -> Position {
+fn Sent.taken_back(self, now: Position) -> Position {
   var position = @before
   for event in @since {
     match event {
@@ -188,7 +188,7 @@ fn Sent.taken_back(self) -> Position {
     }
   }
 
-  position
+  if position is :closed and now != :closed { :unknown } else { position }
 }
 
 fn Day.take_back(edit self) {
@@ -198,8 +198,9 @@ fn Day.take_back(edit self) {
   valve = valves[@rng.below(valves.size)]
   reply = undo(@crew, valve)
   if @last_sent.swap_remove(valve) is some(sent) {
-    expect reply.status() == 200 and reply.text_at("valve.position") == sent.taken_back().name
-    @leave(valve, sent.taken_back())
+    position = sent.taken_back(@position(valve))
+    expect reply.status() == 200 and reply.text_at("valve.position") == position.name
+    @leave(valve, position)
   } else {
     expect is_conflict(reply, "nothing_to_undo")
   }

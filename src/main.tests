@@ -998,13 +998,13 @@ test "a valve whose opening is taken back is to be opened again" {
       == `{"household_count":0,"households":[],"tanker_sites":[]}`
 
     undone = undo(crew, "v2")
-    expect undone.text_at("valve.position") == "closed"
+    expect undone.text_at("valve.position") == "unknown"
     expect crew.get(repair).json_at("to_open") == `["v1","v2"]`
     expect undone.json_at("outage.to_open") == `["v1","v2"]`
     expect undone.json_at("outage.affected.households") == `["12-kloof"]`
 
     expect is_conflict(undo(crew, "v2"), "nothing_to_undo")
-    expect positions(crew) == "closed closed open"
+    expect positions(crew) == "closed unknown open"
   })
 }
 
@@ -1021,7 +1021,7 @@ test "a repair that a slip has narrowed doesn't get its other valves back" {
   })
 }
 
-test "a repair narrows when an undo leaves the last of its nearest valves closed" {
+test "a repair doesn't narrow on an undo, but once a crew closes the last of its nearest valves" {
   with_server(() => {
     crew = set_up_town(sample.gardens())
     close(crew, ["v1", "v2"])
@@ -1031,7 +1031,9 @@ test "a repair narrows when an undo leaves the last of its nearest valves closed
     close(crew, ["v2"])
     expect crew.get(repair).json_at("closing_list") == `["v1","v2","v3"]`
 
-    expect undo(crew, "v1").text_at("valve.position") == "closed"
+    expect undo(crew, "v1").text_at("valve.position") == "unknown"
+    expect crew.get(repair).json_at("closing_list") == `["v1","v2","v3"]`
+    close(crew, ["v1"])
     expect crew.get(repair).json_at("closing_list") == `["v1","v2"]`
   })
 }
@@ -1136,7 +1138,7 @@ test "an undo doesn't make a repair safe with a valve that was only closed befor
 
     for valve in ["v1", "v2", "v3"] { expect undo(crew, valve).status() == 200 }
 
-    expect positions(crew) == "closed unknown open"
+    expect positions(crew) == "unknown unknown open"
     close(crew, ["v3"])
     expect digging(crew, start_repair(crew, "mill")) == `unsafe ["v2"]`
   })
@@ -1229,7 +1231,7 @@ test "a position that was sent before the upgrade can't be taken back" {
       expect is_conflict(undo(admin(), "v3"), "nothing_to_undo")
       expect positions(admin()) == "open open closed"
       expect turn(admin(), "v3", :open).status() == 200
-      expect undo(admin(), "v3").text_at("valve.position") == "closed"
+      expect undo(admin(), "v3").text_at("valve.position") == "unknown"
     },
   )
 }

@@ -10,15 +10,23 @@ pub fn Tracked.sent(self, position: Position) -> Tracked {
   claim result.id == @id and result.position == position
   claim if position == @position { result == self }
 
-  // A slip that's taken back straight away leaves the position that the valve had before it.
-  claim if position != @position { result.undone() is some(back) and back.position == @position }
+  // A slip that's taken back straight away leaves the position that the valve had before it, with
+  // `unknown` in place of `closed`.
+  claim if position != @position {
+    result.undone() is some(back)
+      and back.position == if @position is :closed { :unknown } else { @position }
+  }
 
   if position == @position { return self }
   Tracked { id: @id, position, undo_to: @position }
 }
 
 pub fn Tracked.undone(self) -> Tracked? {
-  claim result?.position == @undo_to
+  claim if @undo_to == some(:closed) and @position != :closed {
+    result?.position == some(:unknown)
+  } else {
+    result?.position == @undo_to
+  }
 
   // Only a crew at the valve can say that it's closed, so no undo makes it so.
   claim if result is some(back) and back.position is :closed { @position is :closed }
@@ -26,7 +34,9 @@ pub fn Tracked.undone(self) -> Tracked? {
   // It goes back one step only.
   claim if result is some(back) { back.id == @id and back.undo_to is none }
 
-  Tracked { id: @id, position: try @undo_to, undo_to: none }
+  earlier = try @undo_to
+  would_close = earlier is :closed and @position != :closed
+  Tracked { id: @id, position: if would_close { :unknown } else { earlier }, undo_to: none }
 }
 
 // A valve is where it stuck, whatever was sent for it before.

@@ -175,7 +175,7 @@ fn undo_position(crew: Crew, edit tx: Tx, name: Name, id: Name) -> Noted<NoNote,
     else fail error.conflict("that valve has no position to take back", code: "nothing_to_undo")
   save(edit tx, locked, restored)
 
-  // A valve that's `closed` again may be the last of a repair's nearest valves.
+  // An undo closes no valve, but a repair in old data may still be waiting to narrow.
   layout = layout_rows.load_without_customers(edit tx, locked.network)
   _ = operations_rows.update_repairs(edit tx, locked, layout)
   Noted { note: (), reply: ValveKey { network: name, valve: id } }
