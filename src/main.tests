@@ -158,6 +158,35 @@ test "a valve that two repairs share is reopened by the second to finish" {
   })
 }
 
+test "a crew that mistypes its repair's number doesn't finish another's" {
+  with_server(() => {
+    (crew, repair) = set_up_kloof_leak()
+    _ = report_leak(crew, "mill")
+    close(crew, ["v1", "v2", "v3"])
+
+    path = "{repair}/finish"
+    expect is_conflict(crew.post(path, `{"main":"mill"}`), "wrong_main")
+    expect is_conflict(crew.post(path, `{"main":"nowhere"}`), "wrong_main")
+    expect crew.post(path, "").status() == 400 and crew.post(path, `{}`).status() == 400
+    expect digging(crew, repair) == "safe []" and is_conflict(turn(crew, "v1", :open), "in_use")
+
+    done = crew.post(path, `{"main":"kloof"}`)
+    expect done.status() == 200 and done.json_at("to_open") == `["v1"]`
+    expect done.json_at("keep_closed") == `["v2"]`
+    expect crew.post(path, `{"main":"kloof"}`).body == done.body
+    expect is_conflict(crew.post(path, `{"main":"mill"}`), "wrong_main")
+  })
+}
+
+test "finishing an unknown repair gets 404, with or without a main" {
+  with_server(() => {
+    crew = set_up_town(sample.gardens())
+    for body in ["", `{}`, `{"main":"kloof"}`] {
+      expect crew.post("/networks/town/repairs/1/finish", body).status() == 404
+    }
+  })
+}
+
 test "a repeated finish doesn't reopen a valve that a later repair needs" {
   with_server(() => {
     crew = set_up_town()
