@@ -30,8 +30,8 @@ pub fn report_leak(crew: TestClient, main: Str) -> Reply {
   crew.post("/networks/town/repairs", json.object().text("main", main).finish())
 }
 
-pub fn finish(crew: TestClient, id: Int) -> Reply {
-  crew.post("/networks/town/repairs/{id}/finish", "")
+pub fn finish(crew: TestClient, id: Int, main: Str) -> Reply {
+  crew.post("/networks/town/repairs/{id}/finish", json.object().text("main", main).finish())
 }
 
 pub fn report_valve(crew: TestClient, valve: Str, condition: Condition) -> Reply {

@@ -22,6 +22,7 @@ type Day {
   crew: TestClient,
   town: Town,
   jobs: List<Job> = [],
+  finished: List<Job> = [],
   also_close: Set<Text> = Set(),  // what the latest step asked for
   moved: Set<Text> = Set(),  // by the latest step
   closed: Set<Text> = Set(),  // as the valves would be, if crews did just as they're told at once
@@ -40,7 +41,7 @@ pub fn play(seed: u64, steps: Int) {
 
   var day = Day { rng, crew: add_user("crew", :crew), town }
   for _ in 0..steps {
-    match day.rng.below(27) {
+    match day.rng.below(29) {
       0..=3 => day.find_leak()
       4..=6 => day.finish_job()
       7..=9 => day.try_valve()
@@ -49,6 +50,7 @@ pub fn play(seed: u64, steps: Int) {
       18..=20 => day.close_a_list()
       21 => day.give_water_back()
       22..=25 => day.take_back()
+      26..=27 => day.finish_wrong_job()
       else => {
         kill()
         start([])
@@ -93,7 +95,7 @@ fn Day.finish_job(edit self) {
   if @jobs.is_empty() { return }
   at = @rng.below(@jobs.size)
   done = @jobs.remove(at)
-  reply = finish(@crew, done.id)
+  reply = finish(@crew, done.id, "{done.main}")
   expect names(reply, "keep_closed") == done.valves.intersection(@needed())
 
   reopen = names(reply, "reopen")
@@ -101,6 +103,18 @@ fn Day.finish_job(edit self) {
   expect @jobs.all(job => not job.valves.has_any(reopen)) and not reopen.has_any(@stuck_closed)
   expect names(reply, "to_open") == reopen.intersection(@to_open())
   @closed.remove_all(reopen)
+  @finished.push(done)
+}
+
+// The repair may be active or finished, and the main may be another's, nobody's or not in the town.
+fn Day.finish_wrong_job(edit self) {
+  jobs = @jobs + @finished
+  if jobs.is_empty() { return }
+  job = jobs[@rng.below(jobs.size)]
+  main = @rng.below(@town.pipes.size + 1)
+  if main != job.main {
+    expect is_conflict(finish(@crew, job.id, "{main}"), "wrong_main")
+  }
 }
 
 fn Day.try_valve(edit self) {

@@ -148,13 +148,13 @@ test "a valve that two repairs share is reopened by the second to finish" {
     crew = set_up_town()
     (first, second) = (report_leak(crew, "ab").int_at("id"), report_leak(crew, "bc").int_at("id"))
 
-    done = finish(crew, first)
+    done = finish(crew, first, "ab")
     expect done.status() == 200 and done.text_at("status") == "finished"
     expect done.json_at("reopen") == `["ab-a"]` and done.json_at("keep_closed") == `["ab-b"]`
     expect crew.get("/networks/town/repairs?status=enclosed").int_at("items.size") == 1
 
-    expect finish(crew, second).json_at("reopen") == `["ab-b","bc-c"]`
-    expect finish(crew, second + 1).status() == 404
+    expect finish(crew, second, "bc").json_at("reopen") == `["ab-b","bc-c"]`
+    expect finish(crew, second + 1, "bc").status() == 404
   })
 }
 
@@ -192,11 +192,11 @@ test "a repeated finish doesn't reopen a valve that a later repair needs" {
     crew = set_up_town()
     (id, retrying) =
       (report_leak(crew, "ab").int_at("id"), crew.with_header("idempotency-key", "k"))
-    done = finish(retrying, id)
+    done = finish(retrying, id, "ab")
     expect done.json_at("reopen") == `["ab-a","ab-b"]`
 
     _ = report_leak(crew, "bc")
-    again = finish(retrying, id)
+    again = finish(retrying, id, "ab")
     expect again.json_at("reopen") == `["ab-a"]`
     expect again.text_at("finished_at") == done.text_at("finished_at")
   })
@@ -205,9 +205,12 @@ test "a repeated finish doesn't reopen a valve that a later repair needs" {
 test "when two repairs finish at once, the valve that they share isn't forgotten" {
   with_server(() => {
     crew = set_up_town()
-    ids = [report_leak(crew, "ab").int_at("id"), report_leak(crew, "bc").int_at("id")]
-    lists =
-      simulate(only: [], () => tasks.map_index(2, i => finish(crew, ids[i]).json_at("reopen")))
+    mains: List<Text> = ["ab", "bc"]
+    ids = mains.map(main_id => report_leak(crew, main_id).int_at("id"))
+    lists = simulate(
+      only: [],
+      () => tasks.map_index(2, i => finish(crew, ids[i], mains[i]).json_at("reopen")),
+    )
     expect lists.any(list => list.contains("ab-b"))
   })
 }
@@ -226,7 +229,7 @@ test "a household that is dry under two shutdowns counts once" {
     expect both.json_at("closed_valves") == `["ab-a","da-a","spur-c","trunk-dam"]`
     expect both.json_at("affected.tanker_sites") == `["clinic","hospital"]`
 
-    _ = finish(crew, trunk.int_at("id"))
+    _ = finish(crew, trunk.int_at("id"), "trunk")
     expect crew.get("/networks/town/outage").json_at("affected") == spur.json_at("affected")
   })
 }
@@ -294,7 +297,7 @@ test "those behind a valve that's stuck closed stay dry until it's mended and op
     crew = set_up_town()
     id = report_leak(crew, "spur").int_at("id")
     _ = report_valve(crew, "spur-c", :stuck_closed)
-    expect finish(crew, id).json_at("reopen") == "[]"
+    expect finish(crew, id, "spur").json_at("reopen") == "[]"
     expect crew.get("/networks/town/outage").json_at("affected.tanker_sites") == `["clinic"]`
 
     mended = report_valve(crew, "spur-c", :working)
@@ -322,7 +325,7 @@ test "the database refuses to let an active repair drop a working valve, or to r
   with_server(() => {
     crew = set_up_town()
     _ = report_leak(crew, "ab")
-    _ = finish(crew, report_leak(crew, "bc").int_at("id"))
+    _ = finish(crew, report_leak(crew, "bc").int_at("id"), "bc")
     with db.Pool = db.new_pool(), db.Db = test_db.of_scene() {
       expect db.execute("update repair set valves = array['ab-a'] where main = 'ab'") fails _
       expect db.execute(
@@ -361,7 +364,7 @@ test "an engineer is told when a new main lets water into a repair, and no valve
     expect reply.status() == 200 and reply.json_at("also_close") == "[]"
     expect reply.json_at("cannot_isolate") == "[{id}]"
 
-    _ = finish(crew, id)
+    _ = finish(crew, id, "spur")
     expect retrying.put("/networks/town", body).json_at("cannot_isolate") == "[]"
   })
 }
@@ -379,7 +382,7 @@ test "a repair's main and valves can't be removed until it's finished" {
 
     refusal = admin().put("/networks/town", json.encode(ring))
     expect refusal.status() == 409 and refusal.text_at("code") == "in_use"
-    _ = finish(crew, id)
+    _ = finish(crew, id, "cd")
     expect admin().put("/networks/town", json.encode(ring)).status() == 200
     expect crew.get("/networks/town/repairs/{id}").text_at("status") == "finished"
   })
@@ -434,7 +437,7 @@ test "the database keeps an active repair's main in its network" {
     id = report_leak(crew, "cd").int_at("id")
     with db.Pool = db.new_pool(), db.Db = test_db.of_scene() {
       expect remove_main("cd") fails _
-      _ = finish(crew, id)
+      _ = finish(crew, id, "cd")
       expect remove_main("cd") succeeds
     }
   })
@@ -499,7 +502,7 @@ test "a retry names a moved valve while it's needed, and a new request moves not
     expect admin().put("/networks/town", body).json_at("also_close") == "[]"
 
     if each(true, false) {
-      _ = crew.post("{repair}/finish", "")
+      _ = crew.post("{repair}/finish", `{"main":"kloof"}`)
     } else {
       _ = report_valve(crew, "v2", :stuck_open)
     }
@@ -717,7 +720,7 @@ test "a closed valve serves any repair, and a late retry doesn't open it" {
     close(crew, ["v1", "v2"])
     expect digging(crew, first) == "safe []" and digging(crew, second) == `unsafe ["v3"]`
 
-    done = crew.post("{first}/finish", "")
+    done = crew.post("{first}/finish", `{"main":"kloof"}`)
     expect done.json_at("reopen") == `["v1"]` and done.json_at("to_open") == `["v1"]`
     expect done.json_at("keep_closed") == `["v2"]`
     expect is_conflict(turn(crew, "v2", :open), "in_use")
@@ -748,7 +751,7 @@ test "a replacement that moves a repair's closed valves makes it unsafe" {
     expect positions(crew) == "unknown unknown open"
     expect digging(crew, repair) == `unsafe ["v1","v2"]`
 
-    expect crew.post("{repair}/finish", "").json_at("to_open") == `["v1","v2"]`
+    expect crew.post("{repair}/finish", `{"main":"kloof"}`).json_at("to_open") == `["v1","v2"]`
     expect crew.get("/networks/town/outage").json_at("affected.households") == `["12-kloof"]`
   })
 }
@@ -803,7 +806,7 @@ test "people stay on the outage after a repair, until its valves are opened" {
   with_server(() => {
     (crew, repair) = set_up_kloof_leak()
     close(crew, ["v1", "v2"])
-    done = crew.post("{repair}/finish", "")
+    done = crew.post("{repair}/finish", `{"main":"kloof"}`)
     expect done.json_at("reopen") == `["v1","v2"]` and done.json_at("to_open") == `["v1","v2"]`
 
     left = crew.get("/networks/town/outage")
@@ -1022,7 +1025,7 @@ test "a valve whose opening is taken back is to be opened again" {
   with_server(() => {
     (crew, repair) = set_up_kloof_leak()
     close(crew, ["v1", "v2"])
-    _ = crew.post("{repair}/finish", "")
+    _ = crew.post("{repair}/finish", `{"main":"kloof"}`)
     expect turn(crew, "v2", :open).json_at("outage.affected")
       == `{"household_count":0,"households":[],"tanker_sites":[]}`
 
@@ -1364,11 +1367,11 @@ test "work on one network leaves another alone, though their ids are the same" {
     expect crew.put("/networks/other/valves/ab-b", `{"condition":"stuck_open"}`).status() == 200
     expect crew.put("/networks/other/valves/da-a/position", `{"position":"closed"}`).status() == 200
     leak = crew.post("/networks/other/repairs", `{"main":"ab"}`)
-    expect crew.post("/networks/other/repairs/{id}/finish", "").status() == 404
+    expect crew.post("/networks/other/repairs/{id}/finish", `{"main":"ab"}`).status() == 404
     expect crew.get("/networks/town/outage").body == before
     expect crew.get("/networks/town/valves/ab-b").text_at("condition") == "working"
 
-    done = crew.post("/networks/other/repairs/{leak.int_at("id")}/finish", "")
+    done = crew.post("/networks/other/repairs/{leak.int_at("id")}/finish", `{"main":"ab"}`)
     expect done.json_at("reopen") == `["ab-a","bc-c"]`
   })
 }
@@ -1392,7 +1395,7 @@ fn set_up_roles(name: Str) -> Customer {
   _ = engineer.put("/networks/town", json.encode(ring))
 
   id = report_leak(crew, "ab").int_at("id")
-  _ = (report_leak(crew, "spur"), report_valve(crew, "ab-b", :stuck_open), finish(crew, id))
+  _ = (report_leak(crew, "spur"), report_valve(crew, "ab-b", :stuck_open), finish(crew, id, "ab"))
   close(crew, ["spur-c", "cd-c"])
   expect undo(crew, "cd-c").status() == 200
   for path in ["", "/outage", "/repairs", "/repairs/{id}", "/valves/ab-b"] {

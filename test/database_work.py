@@ -40,7 +40,7 @@ def use_every_route(server):
         server.call("GET", SUBURB + path)
     server.call("PUT", SUBURB, suburb)
     server.call("PUT", SUBURB, town)
-    server.call("POST", f"{SUBURB}/repairs/{repair['id']}/finish")
+    server.call("POST", f"{SUBURB}/repairs/{repair['id']}/finish", {"main": "e1-1"})
 
 
 with running():

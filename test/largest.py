@@ -34,7 +34,8 @@ with running() as server:
     assert call("GET", "/outage")["affected"] == trunk["affected"]
 
     assert call("PUT", "", city)["also_close"] == []
-    assert call("POST", f"/repairs/{trunk['id']}/finish")["reopen"] == ["trunk.from", "trunk.to"]
+    finished = call("POST", f"/repairs/{trunk['id']}/finish", {"main": "trunk"})
+    assert finished["reopen"] == ["trunk.from", "trunk.to"]
     assert call("GET", "/outage")["affected"] == street["affected"]
 
     for valve in ["e80-80.from", *stuck["also_close"]]:

@@ -34,7 +34,8 @@ def work(server, seed):
         valve = rng.choice(valves)
         server.call("PUT", f"{TOWN}/valves/{valve}", {"condition": "stuck_open"})
         stuck.add(valve)
-        reopened.update(server.call("POST", f"{TOWN}/repairs/{quick['id']}/finish")["reopen"])
+        finished = server.call("POST", f"{TOWN}/repairs/{quick['id']}/finish", {"main": quick["main"]})
+        reopened.update(finished["reopen"])
     return stuck, reopened
 
 
