@@ -30,6 +30,7 @@ None.
     doesn't count as sent.
 15. Taking back a position changes no other valve's position, and no valve's condition.
 16. A valve only becomes `closed` when a crew sends `closed` for it, or reports it as stuck closed.
+17. My repair stays active until a crew finishes it by naming its main.
 
 ## Other rules
 - An id is 1 to 64 ASCII letters, digits, `-`, `_` or `.`, and begins with a letter or digit. Case
@@ -54,6 +55,8 @@ None.
   that repair. Someone who is cut off twice over may be on no repair's list, so tankers should be
   planned from the network's outage.
 - Two reports of a leak in one main are two repairs. Finishing a repair twice changes nothing.
+- A finish of an unknown repair gets 404, whatever its body. Otherwise, one whose `main` doesn't have
+  the form of an id gets 400.
 - Replacing a network keeps its repairs, and the conditions of valves that keep their ids. It's
   refused if it leaves out an active repair's main or one of its valves, even one that the repair
   would then let go of. It may leave out any other valve, whatever its position. If two engineers

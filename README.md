@@ -57,7 +57,7 @@ Then report a leak, report that one of its valves won't close, close the others,
     api /networks/gardens/valves/v3/position -X PUT --json '{"position": "closed"}'
     # "to_close":[],"safe_to_dig":true
 
-    api /networks/gardens/repairs/1/finish -X POST
+    api /networks/gardens/repairs/1/finish --json '{"main": "kloof"}'
     # "reopen":["v1","v3"],"to_open":["v1","v3"],"keep_closed":[]
 
     api /networks/gardens/valves/v1/position -X PUT --json '{"position": "open"}'
@@ -75,7 +75,7 @@ may. A write with an `Idempotency-Key` header is safe to retry. A paged list tak
 | `PUT /networks/:name` | engineer | Enters or replaces a network. `also_close` has the valves that active repairs gained, and any of theirs that moved. `cannot_isolate` has the ids of those that no valves can isolate, whose crews need warning, and `unsafe` has the ids of all that aren't safe to dig |
 | `GET /networks`, `GET /networks/:name` | planner | Pages through the networks, or shows one |
 | `POST /networks/:name/repairs` | crew | Reports a leak in a `main`, and answers with its repair |
-| `POST /networks/:name/repairs/:id/finish` | crew | Finishes a repair, and answers with it |
+| `POST /networks/:name/repairs/:id/finish` | crew | Finishes a repair, and answers with it. The body has to name the repair's `main`, to catch a mistyped number. Any other main gets 409 `wrong_main`, even if it's finished already |
 | `GET /networks/:name/repairs?status=` | planner | Pages through the repairs |
 | `GET /networks/:name/repairs/:id` | planner | Shows a repair as things are now |
 | `PUT /networks/:name/valves/:id` | crew | Reports a `condition`: `stuck_open`, `stuck_closed` or `working`. Answers with the `valve`, what to `also_close`, and the `outage` |

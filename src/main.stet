@@ -47,6 +47,9 @@ claim never uses access.Locked.valves except [
   valves.undo_position,
 ]
 
+// That route claims that the crew has named the repair's main.
+claim never uses operations_rows.finish_repair except [repairs.finish_repair]
+
 fn add_routes(edit router: http.Router<Text>) {
   accounts.add_routes(edit router)
 

@@ -67,12 +67,31 @@ fn show_repair(user: SignedIn<Text>, edit tx: Tx, name: Name, id: Int) -> Detail
   details(edit tx, access.find_network(edit tx, user, name), id)
 }
 
-// A second finish changes nothing.
-fn finish_repair(crew: Crew, edit tx: Tx, name: Name, id: Int) -> Noted<NoNote, RepairKey> {
+// A second finish changes nothing. The body is read later, so an unknown repair always gets 404.
+fn finish_repair(
+  crew: Crew,
+  edit tx: Tx,
+  name: Name,
+  id: Int,
+  leak: http.Later<Leak>,
+) -> Noted<NoNote, RepairKey> {
+  claim before operations_rows.finish_repair(_, _, finished) {
+    last http.Later<Leak>.read returned named and any find_repair(_, _, sought) returned repair {
+      sought == finished and repair.main == named.main
+    }
+  }
+
   locked = access.lock_network(edit tx, crew, name)
-  _ = error.found(tx.find<Repair>(locked.network.repairs(), id))
+  if find_repair(edit tx, locked.network, id).main != leak.read().main {
+    fail error.conflict("that repair is in another main, so check its number", code: "wrong_main")
+  }
+
   operations_rows.finish_repair(edit tx, locked, id)
   Noted { note: (), reply: RepairKey { network: name, id } }
+}
+
+fn find_repair(edit tx: Tx, network: Network, id: Int) -> Repair {
+  error.found(tx.find<Repair>(network.repairs(), id))
 }
 
 fn show_finished(crew: Crew, edit tx: Tx, key: RepairKey) -> Details? {
