@@ -769,6 +769,27 @@ test "a valve that's stuck closed has to be confirmed again once it has moved" {
   })
 }
 
+test "a wrong report that a valve is stuck closed doesn't outlast the report that it's working" {
+  with_server(() => {
+    (crew, repair) = set_up_kloof_leak()
+    close(crew, ["v1"])
+    _ = report_valve(crew, "v2", :stuck_closed)
+    expect digging(crew, repair) == "safe []"
+
+    mended = report_valve(crew, "v2", :working)
+    expect digging(crew, repair) == `unsafe ["v2"]`
+    expect mended.text_at("valve.position") == "unknown" and mended.json_at("also_close") == "[]"
+
+    expect report_valve(crew, "v1", :working).text_at("valve.position") == "closed"
+    _ = report_valve(crew, "v3", :stuck_open)
+    expect report_valve(crew, "v3", :working).text_at("valve.position") == "open"
+
+    _ = report_valve(crew, "v1", :stuck_closed)
+    undone = undo(crew, "v1")
+    expect undone.status() == 200 and undone.text_at("valve.position") == "closed"
+  })
+}
+
 test "a repair that can't be isolated isn't safe, though it has nothing left to close" {
   with_server(() => {
     (crew, repair) = set_up_kloof_leak()
