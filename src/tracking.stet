@@ -1,13 +1,13 @@
-// What's on record of one valve's position, with enough to take back the last that a crew sent.
+// What's on record of one valve, with enough to take back the last position that a crew sent.
 import sql { Row }
 import ./operations { Condition, Position, stuck_at }
 
 // `undo_to` is none if there's nothing to take back.
-pub data Tracked is Row { id: Text, position: Position, undo_to: Position? }
+pub data Tracked is Row { id: Text, condition: Condition, position: Position, undo_to: Position? }
 
 // A position that the valve already has doesn't count as sent.
 pub fn Tracked.sent(self, position: Position) -> Tracked {
-  claim result.id == @id and result.position == position
+  claim result.id == @id and result.condition == @condition and result.position == position
   claim if position == @position { result == self }
 
   // A slip that's taken back straight away leaves the position that the valve had before it, with
@@ -18,7 +18,7 @@ pub fn Tracked.sent(self, position: Position) -> Tracked {
   }
 
   if position == @position { return self }
-  Tracked { id: @id, position, undo_to: @position }
+  Tracked { ..self, position, undo_to: @position }
 }
 
 pub fn Tracked.undone(self) -> Tracked? {
@@ -32,20 +32,28 @@ pub fn Tracked.undone(self) -> Tracked? {
   claim if result is some(back) and back.position is :closed { @position is :closed }
 
   // It goes back one step only.
-  claim if result is some(back) { back.id == @id and back.undo_to is none }
+  claim if result is some(back) {
+    back.id == @id and back.condition == @condition and back.undo_to is none
+  }
 
   earlier = try @undo_to
   would_close = earlier is :closed and @position != :closed
-  Tracked { id: @id, position: if would_close { :unknown } else { earlier }, undo_to: none }
+  Tracked { ..self, position: if would_close { :unknown } else { earlier }, undo_to: none }
 }
 
 // A valve is where it stuck, whatever was sent for it before.
 pub fn Tracked.reported(self, condition: Condition) -> Tracked {
-  claim result.id == @id and (result.undo_to is none) == (@undo_to is none)
+  claim result.id == @id and result.condition == condition
+  claim (result.undo_to is none) == (@undo_to is none)
   claim match condition {
-    :working => result == self
+    :working => result.position == @position and result.undo_to == @undo_to
     :stuck_open => result.position is :open
     :stuck_closed => result.position is :closed
+  }
+
+  // A `closed` never outlasts the report that it may have come from.
+  claim if result.position is :closed and condition != :stuck_closed {
+    @position is :closed and @condition != :stuck_closed
   }
 
   // No undo has a valve that stuck open hold water back, or hides one that stuck closed.
@@ -56,7 +64,7 @@ pub fn Tracked.reported(self, condition: Condition) -> Tracked {
 
   claim if condition is :stuck_closed and @undo_to != some(:open) { result.undo_to == @undo_to }
 
-  position = stuck_at(condition) else return self
+  position = stuck_at(condition) else return Tracked { ..self, condition }
   undo_to = @undo_to.map(to => if to is :unknown and position is :closed { to } else { position })
-  Tracked { id: @id, position, undo_to }
+  Tracked { id: @id, condition, position, undo_to }
 }

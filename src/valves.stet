@@ -54,7 +54,8 @@ fn find_tracked(edit tx: Tx, locked: Locked, id: Text) -> Tracked {
 
 fn save(edit tx: Tx, locked: Locked, valve: Tracked) {
   tx.must_change("""
-    update {locked.valves()} set position = {valve.position}, undo_to = {valve.undo_to}
+    update {locked.valves()}
+    set condition = {valve.condition}, position = {valve.position}, undo_to = {valve.undo_to}
     where id = {valve.id}
     """)
 }
@@ -69,6 +70,10 @@ fn report_condition(
   id: Name,
   report: Report,
 ) -> Noted<NoNote, Reported> {
+  claim before save(_, _, valve) {
+    last find_tracked returned was and valve == was.reported(report.condition)
+  }
+
   claim if succeeds {
     after access.Locked.valves(_) returned _ { operations_rows.update_repairs returned _ }
   }
@@ -78,12 +83,7 @@ fn report_condition(
   }
 
   locked = access.lock_network(edit tx, crew, name)
-  valve = find_tracked(edit tx, locked, id).reported(report.condition)
-  tx.must_change("""
-    update {locked.valves()}
-    set condition = {report.condition}, position = {valve.position}, undo_to = {valve.undo_to}
-    where id = {id}
-    """)
+  save(edit tx, locked, find_tracked(edit tx, locked, id).reported(report.condition))
   layout = layout_rows.load_without_customers(edit tx, locked.network)
   added = operations_rows.update_repairs(edit tx, locked, layout)
   Noted { note: (), reply: Reported { network: name, valve: id, added } }
