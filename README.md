@@ -111,10 +111,13 @@ back already or was sent to a build that had no undo.
 - A valve that has since stuck open stays `open`, and one that has since stuck closed doesn't go back
   to `open`, even if it's been mended. One that has since moved is `unknown` in place of `closed`.
 
-A new valve is `open`. One that's reported as stuck is where it stuck, and stays there when it's
-mended. A repair is safe to dig when it's `enclosed` and all of its valves are `closed`. The outage
-counts a valve as closed if it's `closed` or `unknown`, or an active repair holds it. Its `to_open`
-has the working ones that no active repair holds.
+A new valve is `open`. One that's reported as stuck is where it stuck. If one that's stuck closed is
+reported as `working`, it's `unknown` until a crew sends its position, so that's also how to take back
+a wrong `stuck_closed`. Reporting any other valve as `working` leaves its position alone.
+
+A repair is safe to dig when it's `enclosed` and all of its valves are `closed`. The outage counts a
+valve as closed if it's `closed` or `unknown`, or an active repair holds it. Its `to_open` has the
+working ones that no active repair holds.
 
 A repair's *nearest* valves are those that a new report of its leak would list. Once they're all
 `closed`, it *narrows*, by letting go of any others. One that can't be isolated never does.

@@ -125,6 +125,8 @@ fn Day.try_valve(edit self) {
   condition = [Condition.stuck_open, :stuck_open, :stuck_closed, :working][@rng.below(4)]
   reply = report_valve(@crew, valve, condition)
 
+  if condition is :working and @stuck_closed.has(valve) { @leave(valve, :unknown) }
+
   // A report that's been replaced may have been a mistake, so it no longer vouches for anything.
   if @stuck_closed.has(valve) { @vouched.swap_remove(valve) }
   @stuck_open.swap_remove(valve)

@@ -561,12 +561,12 @@ fn positions(crew: TestClient, network: Str = "town") -> Text {
     .join(" ")
 }
 
-test "a valve is where it stuck, and stays there once it's mended" {
+test "a valve is where it stuck, and once it's mended is open or unknown" {
   with_server(() => {
     crew = set_up_town(sample.gardens())
     expect positions(crew) == "open open open"
     expect report_valve(crew, "v3", :stuck_closed).text_at("valve.position") == "closed"
-    expect report_valve(crew, "v3", :working).text_at("valve.position") == "closed"
+    expect report_valve(crew, "v3", :working).text_at("valve.position") == "unknown"
     expect report_valve(crew, "v3", :stuck_open).text_at("valve.position") == "open"
     expect report_valve(crew, "v3", :working).text_at("valve.position") == "open"
   })
@@ -852,7 +852,7 @@ test "a mended valve is to be opened, and until then a new leak cuts off more pe
     expect is_conflict(turn(crew, "v3", :open), "stuck")
 
     mended = report_valve(crew, "v3", :working)
-    expect mended.text_at("valve.position") == "closed"
+    expect mended.text_at("valve.position") == "unknown"
     expect mended.json_at("valve.keep_closed") == "false"
     expect mended.json_at("outage.closed_valves") == `["v3"]`
     expect mended.json_at("outage.to_open") == `["v3"]`
@@ -1232,8 +1232,10 @@ test "an undo doesn't open a valve that has since stuck closed, so those behind 
     crew = set_up_town(sample.gardens())
     close(crew, ["v1", "v3"])
     _ = report_valve(crew, "v3", :stuck_closed)
-    if each(true, false) { _ = report_valve(crew, "v3", :working) }
-    expect undo(crew, "v3").text_at("valve.position") == "closed"
+    is_mended = each(true, false)
+    if is_mended { _ = report_valve(crew, "v3", :working) }
+    expect undo(crew, "v3").text_at("valve.position")
+      == if is_mended { "unknown" } else { "closed" }
 
     mended = report_valve(crew, "v3", :working)
     expect mended.json_at("outage.to_open") == `["v1","v3"]`

@@ -41,12 +41,13 @@ pub fn Tracked.undone(self) -> Tracked? {
   Tracked { ..self, position: if would_close { :unknown } else { earlier }, undo_to: none }
 }
 
-// A valve is where it stuck, whatever was sent for it before.
+// A valve is where it stuck, whatever was sent for it before. But `working` is also how a crew
+// takes back a wrong report of `stuck_closed`, so then nobody knows where it is.
 pub fn Tracked.reported(self, condition: Condition) -> Tracked {
   claim result.id == @id and result.condition == condition
   claim (result.undo_to is none) == (@undo_to is none)
   claim match condition {
-    :working => result.position == @position and result.undo_to == @undo_to
+    :working => result.position == if @condition is :stuck_closed { :unknown } else { @position }
     :stuck_open => result.position is :open
     :stuck_closed => result.position is :closed
   }
@@ -62,7 +63,12 @@ pub fn Tracked.reported(self, condition: Condition) -> Tracked {
       and (condition != :stuck_closed or back.position != :open)
   }
 
+  claim if condition is :working { result.undo_to == @undo_to }
   claim if condition is :stuck_closed and @undo_to != some(:open) { result.undo_to == @undo_to }
+
+  if @condition is :stuck_closed and condition is :working {
+    return Tracked { ..self, condition, position: :unknown }
+  }
 
   position = stuck_at(condition) else return Tracked { ..self, condition }
   undo_to = @undo_to.map(to => if to is :unknown and position is :closed { to } else { position })
