@@ -388,6 +388,47 @@ test "a repair's main and valves can't be removed until it's finished" {
   })
 }
 
+// The gardens, with kloof split at a new junction. The half by the reservoir keeps its id.
+fn split_gardens() -> Text {
+  var gardens = sample.gardens()
+  gardens.junctions.push("c")
+  gardens.mains[0].to = "c"
+  gardens.mains.push(layout.Main { id: "kloof2", from: "c", to: "a" })
+  gardens.valves[1].main = "kloof2"
+  gardens.valves.push(layout.Valve { id: "v4", main: "kloof", at: "c" })
+  json.encode(gardens)
+}
+
+test "a main can't be split until its repair is finished, though its ends can be swapped" {
+  with_server(() => {
+    (crew, repair) = set_up_kloof_leak()
+    close(crew, ["v1", "v2"])
+    before = crew.get("/networks/town").body
+    expect is_conflict(admin().put("/networks/town", split_gardens()), "in_use")
+    expect crew.get("/networks/town").body == before and digging(crew, repair) == "safe []"
+
+    var swapped = sample.gardens()
+    swapped.mains[0] = layout.Main { id: "kloof", from: "a", to: "molteno" }
+    reply = admin().put("/networks/town", json.encode(swapped))
+    expect reply.status() == 200
+    expect reply.json_at("also_close") == "[]" and reply.json_at("unsafe") == "[]"
+
+    _ = crew.post("{repair}/finish", `{"main":"kloof"}`)
+    expect admin().put("/networks/town", split_gardens()).status() == 200
+  })
+}
+
+test "a main keeps its ends while it has a leak that can't be isolated" {
+  with_server(() => {
+    crew = set_up_town(sample.gardens())
+    expect report_leak(crew, "orange").text_at("status") == "cannot_isolate"
+
+    var gardens = sample.gardens()
+    gardens.mains[1].to = "a"
+    expect is_conflict(admin().put("/networks/town", json.encode(gardens)), "in_use")
+  })
+}
+
 test "a repair keeps a valve that's moved away, and gains those that take its place" {
   with_server(() => {
     crew = set_up_town()
