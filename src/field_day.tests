@@ -10,7 +10,8 @@ import ./model { Town }
 import ./operations { Condition, Position }
 import ./random_towns
 
-data Job { id: Int, main: Int, valves: Set<Text> }
+// `street` is the two nodes between which its crew found the leak.
+data Job { id: Int, main: Int, street: Set<Int>, valves: Set<Text> }
 data Shutdown is Json { id: Int, status: Text }
 
 // A position that can be taken back: where the valve was before it, and what has happened since.
@@ -88,7 +89,7 @@ fn Day.find_leak(edit self) {
   }
 
   @closed.add_all(valves)
-  @jobs.push(Job { id: reply.int_at("id"), main, valves })
+  @jobs.push(Job { id: reply.int_at("id"), main, street: @town.street(main), valves })
 }
 
 fn Day.finish_job(edit self) {
@@ -266,7 +267,9 @@ fn Day.replace_town(edit self) {
   valves = Set.of(town.valves())
   if not town.dry_customers(Set()).is_empty() {
     expect reply.status() == 400 and reply.text_at("code") == "invalid_network"
-  } else if @jobs.any(job => job.main >= town.pipes.size or not valves.has_all(job.valves)) {
+  } else if @jobs.any(
+    job => town.street(job.main) != job.street or not valves.has_all(job.valves)
+  ) {
     expect reply.status() == 409 and reply.text_at("code") == "in_use"
   } else {
     expect reply.status() == 200

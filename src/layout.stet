@@ -55,6 +55,15 @@ pub data Layout is Json {
 
 pub spec fn Main.ends_at(self, node: Text) -> Bool { @from == node or @to == node }
 
+// Water flows both ways, so it doesn't matter which end is `from`.
+pub spec fn Main.is_same_pipe(self, other: Main) -> Bool {
+  @id == other.id
+    and @ends_at(other.from)
+    and @ends_at(other.to)
+    and other.ends_at(@from)
+    and other.ends_at(@to)
+}
+
 pub spec fn Valve.sits_at(self, main: Text, node: Text) -> Bool { @main == main and @at == node }
 
 spec fn Layout.has_node(self, id: Text) -> Bool {

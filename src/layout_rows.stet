@@ -106,10 +106,14 @@ pub fn load_without_customers(edit tx: Tx, network: Network) -> Layout {
   Layout {
     reservoirs: nodes.filter(node => node.is_reservoir).map(node => node.id),
     junctions: nodes.filter(node => not node.is_reservoir).map(node => node.id),
-    mains: tx.all<Main>("select * from {network.mains()} order by id"),
+    mains: load_mains(edit tx, network),
     valves: load_valves(edit tx, network),
     customers: [],
   }
+}
+
+pub fn load_mains(edit tx: Tx, network: Network) -> List<Main> {
+  tx.all<Main>("select * from {network.mains()} order by id")
 }
 
 pub fn load_valves(edit tx: Tx, network: Network) -> List<Valve> {

@@ -25,6 +25,13 @@ claim before layout_rows.replace(_, locked, _, operations, _) inside db.change {
   }
 }
 
+// No layout is saved that moves a leak from where its own transaction found it.
+claim before layout_rows.replace(_, locked, layout, operations, _) inside db.change {
+  any layout_rows.load_mains(_, network) returned earlier {
+    network.id == locked.network.id and operations.keeps_leaks_in_place(earlier, layout.mains)
+  }
+}
+
 // Repairs are updated for the layout that their own transaction has loaded or saved.
 claim before operations_rows.update_repairs(_, locked, layout) inside db.change {
   (any layout_rows.load_without_customers(_, network) returned loaded {

@@ -27,6 +27,11 @@ pub fn Town.valves_moved_since(self, earlier: Town) -> Set<Text> {
   Set.of(moved.filter_map(end => copy end.valve))
 }
 
+// The nodes that a main joins, or none if the town doesn't have it.
+pub fn Town.street(self, main: Int) -> Set<Int> {
+  Set.of(@ends().filter(end => end.main == main).map(end => end.node))
+}
+
 data Water { nodes: Set<Int>, mains: Set<Int> }
 
 // Lets water through each open end, over and over, for as long as it could go any further.

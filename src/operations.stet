@@ -4,7 +4,7 @@
 import json { Json }
 import sql { Row }
 import ./isolation
-import ./layout { Layout, Valve }
+import ./layout { Layout, Main, Valve }
 import ./water { Place }
 
 pub type Condition = working | stuck_open | stuck_closed
@@ -51,6 +51,16 @@ pub fn Operations.closable(self, valves: [Valve]) -> Set<Text> {
 pub spec fn Operations.fits(self, layout: Layout) -> Bool {
   every repair in @active {
     layout.has_main(repair.main) and every valve in repair.valves { layout.has_valve(valve) }
+  }
+}
+
+// Whether each active repair's main ends at the same nodes in `later` as it did in `earlier`. If
+// not, its trench could be anywhere along the old main, and so outside its shutdown.
+pub spec fn Operations.keeps_leaks_in_place(self, earlier: [Main], later: [Main]) -> Bool {
+  every repair in @active {
+    every was in earlier {
+      was.id != repair.main or any main in later { main.is_same_pipe(was) }
+    }
   }
 }
 

@@ -45,10 +45,22 @@ fn fit_somewhere(edit rng: Rng, edit town: Town, take valve: Text?) -> Text? {
   }
 }
 
+fn turned_around(pipe: Pipe) -> Pipe {
+  Pipe { from: pipe.to, to: pipe.from, from_valve: pipe.to_valve, to_valve: pipe.from_valve }
+}
+
+// The first half keeps the main's number, and gets a valve at the new junction.
+fn split(edit rng: Rng, edit town: Town, main: Int) {
+  (whole, middle) = (town.pipes[main], town.node_count)
+  town.node_count += 1
+  town.pipes[main] = Pipe { ..whole, to: middle, to_valve: new_valve(edit rng) }
+  town.pipes.push(Pipe { ..whole, from: middle, from_valve: none })
+}
+
 // The change may be one that the server has to refuse.
 pub fn alter(edit rng: Rng, edit town: Town) {
   (main, other) = (rng.below(town.pipes.size), rng.below(town.pipes.size))
-  match rng.below(12) {
+  match rng.below(15) {
     0..=2 => add_loop(edit rng, edit town)
     // A valve is added to an old main, or takes the place of another.
     3..=4 => {
@@ -64,6 +76,9 @@ pub fn alter(edit rng: Rng, edit town: Town) {
     9 => town.pipes[main].to = other_node(edit rng, town, town.pipes[main].from)
     // The first two mains stay, for the clinic.
     10 => town.pipes.truncate(max(town.pipes.size - 1, 2))
+    11 => town.pipes[main].from = other_node(edit rng, town, town.pipes[main].to)
+    12 => town.pipes[main] = turned_around(town.pipes[main])
+    13 => split(edit rng, edit town, main)
     // The second reservoir is built, moved or given up.
     else => town.reservoirs = [0, rng.below(town.node_count)]
   }
