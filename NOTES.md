@@ -30,7 +30,8 @@ None.
     doesn't count as sent.
 15. Taking back a position changes no other valve's position, and no valve's condition.
 16. A valve only becomes `closed` when a crew sends `closed` for it, or reports it as stuck closed.
-17. My repair stays active until a crew finishes it by naming its main.
+17. My repair stays active, in a main between the same two nodes, until a crew finishes it by naming
+    that main.
 
 ## Other rules
 - An id is 1 to 64 ASCII letters, digits, `-`, `_` or `.`, and begins with a letter or digit. Case

@@ -129,6 +129,10 @@ It also keeps its condition: a stuck valve's id, given to a different valve, tak
 with it. Give a different valve a new id, or report it as `working`. A `closed` valve that moves
 becomes `unknown`, even if it's stuck.
 
+**Engineers: a main can't be split or rerouted while it's being repaired,** since the service can't know
+which part has the leak. A replacement that changes either end of an active repair's main gets 409
+`in_use`, even if the leak can't be isolated. Swapping `from` and `to` isn't a change.
+
 **Engineers: a valve that a replacement leaves out takes its position with it.** Any valve that no
 active repair holds may be left out, even a closed one. So a closed valve that's only renamed counts
 as `open`, and those behind it aren't named, until it's reported as closed again under its new id.

@@ -993,10 +993,13 @@ test "a repair lets go of all its valves if its main is cut off from the rest" {
     crew = set_up_town()
     repair = start_repair(crew, "cd")
 
-    var ring = sample.ring()
-    ring.junctions.append(["f", "g"])
+    // The ring now runs through f and g, and only the leaking main is left at c and d.
+    var ring = json.decode<layout.Layout>(
+      json.encode(sample.ring()).replace(`"c"`, `"f"`).replace(`"d"`, `"g"`)
+    )
+    ring.junctions.append(["c", "d"])
     ring.mains[2].id = "relaid"
-    ring.mains.push(layout.Main { id: "cd", from: "f", to: "g" })
+    ring.mains.push(layout.Main { id: "cd", from: "c", to: "d" })
     for at in [3, 4] { ring.valves[at].main = "relaid" }
 
     expect admin().put("/networks/town", json.encode(ring)).json_at("unsafe") == "[]"

@@ -8,7 +8,7 @@ import server/owned
 import server/verbs { Verbs }
 import ./access { Engineer }
 import ./advice
-import ./layout { Layout, Name, invalid }
+import ./layout { Layout, Main, Name, invalid }
 import ./layout_rows
 import ./operations { Operations }
 import ./operations_rows
@@ -73,6 +73,7 @@ fn enter_network(
   (locked, is_new) = access.lock_or_add_network(edit tx, engineer, name)
   operations = operations_rows.load(edit tx, locked.network)
   check_repairs(layout, operations)
+  check_leaks(layout_rows.load_mains(edit tx, locked.network), layout.mains, operations)
   were = layout_rows.load_valves(edit tx, locked.network)
   layout_rows.replace(edit tx, locked, layout, operations, were)
 
@@ -111,6 +112,20 @@ fn check_repairs(layout: Layout, operations: Operations) {
   for repair in operations.active {
     if not mains.has(repair.main) or not valves.has_all(repair.valves) {
       fail error.conflict("it leaves out the main or a valve of repair {repair.id}", code: "in_use")
+    }
+  }
+}
+
+// Nor can it change an end of a main that's being repaired.
+fn check_leaks(earlier: [Main], later: [Main], operations: Operations) {
+  claim succeeds == operations.keeps_leaks_in_place(earlier, later)
+
+  repair_in = Map.of(operations.active, repair => (repair.main, repair.id))
+  kept = Set.of(later.filter(main => repair_in.has(main.id)))
+  for was in earlier {
+    repair = repair_in.get(was.id) else continue
+    if not kept.has(was) and not kept.has(Main { id: was.id, from: was.to, to: was.from }) {
+      fail error.conflict("it changes an end of the main of repair {repair}", code: "in_use")
     }
   }
 }
