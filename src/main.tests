@@ -1342,6 +1342,66 @@ test "a valve that was unknown before a slip is unknown again" {
   })
 }
 
+// ## Retrying a refusal
+
+test "the retry of a refused position is refused again, also after a restart" {
+  with_server(() => {
+    crew = set_up_town(sample.gardens())
+    slipped = crew.with_header("idempotency-key", "first")
+    _ = report_valve(crew, "v2", :stuck_open)
+    expect is_conflict(turn(slipped, "v2", :closed), "stuck")
+
+    _ = report_valve(crew, "v2", :working)
+    repair = start_repair(crew, "kloof")
+    close(crew, ["v1"])
+    kill()
+    start([])
+    expect is_conflict(turn(slipped, "v2", :closed), "stuck")
+    expect positions(crew) == "closed open open" and digging(crew, repair) == `unsafe ["v2"]`
+
+    close(crew.with_header("idempotency-key", "second"), ["v2"])
+    expect digging(crew, repair) == "safe []"
+
+    too_soon = crew.with_header("idempotency-key", "third")
+    expect is_conflict(turn(too_soon, "v1", :open), "in_use")
+    expect crew.post("{repair}/finish", `{"main":"kloof"}`).status() == 200
+    expect is_conflict(turn(too_soon, "v1", :open), "in_use")
+    expect positions(crew) == "closed closed open"
+  })
+}
+
+test "the retry of a refused undo doesn't take back a later position" {
+  with_server(() => {
+    crew = set_up_town(sample.gardens())
+    retrying = crew.with_header("idempotency-key", "first")
+    expect is_conflict(undo(retrying, "v3"), "nothing_to_undo")
+
+    close(crew, ["v1", "v3"])
+    expect is_conflict(undo(retrying, "v3"), "nothing_to_undo")
+    expect crew.get("/networks/town/outage").json_at("affected")
+      == `{"household_count":1,"households":["12-kloof"],"tanker_sites":["clinic"]}`
+
+    undone = undo(crew.with_header("idempotency-key", "second"), "v3")
+    expect undone.status() == 200 and undone.text_at("valve.position") == "open"
+    expect undone.json_at("outage.affected")
+      == `{"household_count":0,"households":[],"tanker_sites":[]}`
+  })
+}
+
+test "the retry of any other refused write is tried afresh" {
+  with_server(() => {
+    (crew, repair) = set_up_kloof_leak()
+    (engineer, closer) =
+      (admin().with_header("idempotency-key", "k"), crew.with_header("idempotency-key", "k"))
+    expect is_conflict(engineer.put("/networks/town", split_gardens()), "in_use")
+    expect turn(closer, "v4", :closed).status() == 404
+
+    _ = crew.post("{repair}/finish", `{"main":"kloof"}`)
+    expect engineer.put("/networks/town", split_gardens()).status() == 200
+    expect turn(closer, "v4", :closed).text_at("valve.position") == "closed"
+  })
+}
+
 // ## Keeping a saved network whole
 
 test "the database refuses to leave a main without a node, or a valve without its main" {
