@@ -1,6 +1,6 @@
 // Crews work on a random town, and turn its valves, both as the server tells them to and on a
-// whim, and take positions back. After each step, the town's water is compared with what the server
-// says of it.
+// whim, take positions back, and retry. After each step, the town's water is compared with what the
+// server says of it.
 import json { Json }
 import random
 import server/db
@@ -18,6 +18,10 @@ data Shutdown is Json { id: Int, status: Text }
 type Event = stuck_open | stuck_closed | moved
 data Sent { before: Position, since: List<Event> = [] }
 
+// A position that a crew has sent under its own key, or an undo if `position` is none.
+data Request { key: Text, valve: Text, position: Position? }
+data Answered { request: Request, status: Int, body: Text }
+
 type Day {
   rng: random.Rng,
   crew: TestClient,
@@ -32,6 +36,7 @@ type Day {
   stuck_open: Set<Text> = Set(),
   stuck_closed: Set<Text> = Set(),
   last_sent: Map<Text, Sent> = Map(),
+  answered: List<Answered> = [],
   vouched: Set<Text> = Set(),  // those that a crew has called closed, since they last weren't
 }
 
@@ -42,7 +47,7 @@ pub fn play(seed: u64, steps: Int) {
 
   var day = Day { rng, crew: add_user("crew", :crew), town }
   for _ in 0..steps {
-    match day.rng.below(29) {
+    match day.rng.below(31) {
       0..=3 => day.find_leak()
       4..=6 => day.finish_job()
       7..=9 => day.try_valve()
@@ -52,6 +57,7 @@ pub fn play(seed: u64, steps: Int) {
       21 => day.give_water_back()
       22..=25 => day.take_back()
       26..=27 => day.finish_wrong_job()
+      28..=29 => day.retry_all()
       else => {
         kill()
         start([])
@@ -174,8 +180,39 @@ fn Day.note(edit self, valve: Text, event: Event) {
   if edit @last_sent.get(valve) is some(sent) { sent.since.push(event) }
 }
 
+fn Request.send(self, crew: TestClient) -> Reply {
+  keyed = crew.with_header("idempotency-key", @key)
+  if @position is some(position) { turn(keyed, @valve, position) } else { undo(keyed, @valve) }
+}
+
+fn Day.send(edit self, valve: Text, position: Position?) -> Reply {
+  request = Request { key: "key{@answered.size}", valve, position }
+  reply = request.send(@crew)
+  @answered.push(Answered { request, status: reply.status(), body: reply.body })
+  reply
+}
+
+fn valve_rows() -> List<Text> { db.all<Text>("select valve::text from valve order by id") }
+
+// Whatever has happened since, a retry changes nothing, and one that was refused is refused again.
+fn Day.retry_all(self) {
+  before = valve_rows()
+  for first in @answered {
+    again = first.request.send(@crew)
+    expect valve_rows() == before
+    if first.status != 200 {
+      expect again.status() == first.status and again.body == first.body
+    } else if @town.valves().has(first.request.valve) {
+      expect again.status() == 200
+      expect again.text_at("valve.position") == @position(first.request.valve).name
+    } else {
+      expect is_conflict(again, "already_done")
+    }
+  }
+}
+
 fn Day.turn_valve(edit self, valve: Text, position: Position) {
-  reply = turn(@crew, valve, position)
+  reply = @send(valve, position)
   if position is :open and @jobs.any(job => job.valves.has(valve)) {
     expect is_conflict(reply, "in_use")
   } else if (position is :open and @stuck_closed.has(valve))
@@ -215,7 +252,7 @@ fn Day.take_back(edit self) {
   valves = if @rng.below(4) > 0 { @last_sent.keys() } else { @town.valves() }
   if valves.is_empty() { return }
   valve = valves[@rng.below(valves.size)]
-  reply = undo(@crew, valve)
+  reply = @send(valve, none)
   if @last_sent.swap_remove(valve) is some(sent) {
     position = sent.taken_back(@position(valve))
     expect reply.status() == 200 and reply.text_at("valve.position") == position.name
