@@ -32,6 +32,8 @@ None.
 16. A valve only becomes `closed` when a crew sends `closed` for it, or reports it as stuck closed.
 17. My repair stays active, in a main between the same two nodes, until a crew finishes it by naming
     that main.
+18. Retrying a position or an undo within 24 hours changes nothing, whether it first succeeded or got
+    `stuck`, `in_use` or `nothing_to_undo`.
 
 ## Other rules
 - An id is 1 to 64 ASCII letters, digits, `-`, `_` or `.`, and begins with a letter or digit. Case
@@ -75,6 +77,8 @@ None.
 - A valve that's left out of a network, and later put back, has nothing to take back.
 - A retry's `also_close` has the same valves as the first reply's, whether gained or moved, apart
   from any that no longer has to be closed.
+- One of rule 18's refusals uses up its key as a success does, so a different request under that key
+  gets 409 `key_reused`. Its retry gets the same refusal even if the valve has since been removed.
 - Editing the database by hand is unsupported. The database keeps rule 9 whoever writes to it, but
   the service doesn't check a network again as it loads it.
 - Every account can read every network.

@@ -65,8 +65,7 @@ Then report a leak, report that one of its valves won't close, close the others,
 
 ## Routes
 The roles are `planner`, `crew`, `engineer` and `admin`, and each may do all that those before it
-may. A write with an `Idempotency-Key` header is safe to retry. A paged list takes `limit` and
-`after`, which is the last page's `next`.
+may. A paged list takes `limit` and `after`, which is the last page's `next`.
 
 | Route | Role | What it does |
 |-|-|-|
@@ -90,6 +89,13 @@ may. A write with an `Idempotency-Key` header is safe to retry. A paged list tak
 | `enclosed` | `closing_list`, what's left `to_close`, whether it's `safe_to_dig`, and who is `affected` |
 | `cannot_isolate` | The reservoirs that it's `fed_by`, the `stuck_valves` that it reaches, valves to `keep_closed`, those of them left `to_close`, a `safe_to_dig` of false, and who is `affected` |
 | `finished` | Its valves to `reopen`, those of them left `to_open`, and those to `keep_closed` |
+
+**A write with an `Idempotency-Key` header can be retried for 24 hours.** If it succeeded, a retry
+changes nothing. If it was a position or an undo that got `stuck`, `in_use` or `nothing_to_undo`, a
+retry gets the same refusal and changes nothing. A new key is a new request. There are two limits:
+
+- **A key lasts 24 hours.** After that a retry is carried out as a new request, so don't send one.
+- Any other refused write is tried afresh, and may then succeed.
 
 **Send `closed` just after closing a valve, and `open` just before opening one.** Open it only if
 the reply shows it as `open`, with `keep_closed` false. A retry changes nothing, so if its reply shows

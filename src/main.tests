@@ -5,7 +5,7 @@ import sql
 import tasks
 import server/access_test { Customer }
 import server/db { Schema }
-import server/scenarios { TestClient, anonymous, becomes_true, checkpoint, kill, start }
+import server/scenarios { TestClient, anonymous, becomes_true, checkpoint, kill, move_clock, start }
 import server/test_db
 import ./clients {
   add_user, admin, admin_token, close, finish, is_conflict, report_leak, report_valve, set_up_town,
@@ -1386,6 +1386,83 @@ test "the retry of a refused undo doesn't take back a later position" {
     expect undone.json_at("outage.affected")
       == `{"household_count":0,"households":[],"tanker_sites":[]}`
   })
+}
+
+test "a refusal keeps its key for 24 hours, and a later retry is a new request" {
+  with_server(() => {
+    crew = set_up_town(sample.gardens())
+    retrying = crew.with_header("idempotency-key", "k")
+    expect is_conflict(undo(retrying, "v3"), "nothing_to_undo")
+    expect is_conflict(turn(retrying, "v3", :closed), "key_reused")
+    close(crew, ["v3"])
+
+    move_clock(23h + 59m)
+    expect is_conflict(undo(retrying, "v3"), "nothing_to_undo")
+    move_clock(2m)
+    expect undo(retrying, "v3").status() == 200
+  })
+}
+
+test "a position and its retry get one answer, though the valve is mended at the same time" {
+  with_server(() => {
+    crew = set_up_town(sample.gardens())
+    (retrying, mender) = (crew.with_header("idempotency-key", "k"), each(0..3))
+    _ = report_valve(crew, "v2", :stuck_open)
+    var statuses = simulate(only: [], () => tasks.map_index(3, i => {
+      if i == mender {
+        report_valve(crew, "v2", :working).status()
+      } else {
+        turn(retrying, "v2", :closed).status()
+      }
+    }))
+
+    expect statuses.remove(mender) == 200
+    answer = if positions(crew) == "open closed open" { 200 } else { 409 }
+    expect statuses == [answer, answer] and turn(retrying, "v2", :closed).status() == answer
+  })
+}
+
+// What the last build that kept no refusals saved for the admin, apart from when the keys expire.
+// The key "k" closed v3, and "f" finished repair 1, with no body.
+const old_keys: List<Sql> = [
+  """
+    insert into acted_once (who, status, rank, until_ms, key, sum, response)
+    values ('1', 200, 3, 1e15,
+      chr(10) || chr(10) || '5cc9ea7d9d58c026ab3ccd865299e3dba4aebecd44a5e2844426fe9b1281464e',
+      decode('215dab7397974b9c052308d7e0fcd6599a615cd21541d8c23ac80af4872a9fab', 'hex'),
+      decode('6b657074315ad6066a9d9779aa59c7055bf26d6bed598e45f76f0080f27bf788'
+        || '56cb8dedd720ab50b3dc74af38544324ab124b5c6a1230cff534fd0560a0f48e'
+        || '2825e329ddc755d7cb7a46dc8e4a0315a029029fad7a307692e8f1', 'hex'))
+    """,
+  """
+    insert into acted_once (who, status, rank, until_ms, key, sum, response)
+    values ('1', 200, 3, 1e15,
+      chr(10) || chr(10) || 'e291174bd499e64c08932201618a62480d39e52f6e5fe7f19196e4a14ceb9d95',
+      decode('c10b3792980c489e8ad3b51ce3ae84586747d3e0f929e2f986de97b0c7628c77', 'hex'),
+      decode('6b65707431516fceb4e399783ad983e35a447afae242028bf371dca9ac13d00d'
+        || '977b32a539234b3528375bebff822d46be0354a98843d2b780307af565a57e02'
+        || '45924be62e46e25175affe58442e3248abcfb026ea', 'hex'))
+    """,
+]
+
+test "a request that an older build carried out can still be retried" {
+  test_db.run(
+    main,
+    database.Migrations.steps[..26],
+    inserts: old_gardens + old_keys + [
+      """
+        insert into repair (network_id, main, status, valves, finished_at)
+        values (1, 'kloof', 'finished', array['v1', 'v2'], now())
+        """,
+    ],
+    () => {
+      again = turn(admin().with_header("idempotency-key", "k"), "v3", :closed)
+      expect again.status() == 200 and again.text_at("valve.position") == "open"
+
+      finisher = admin().with_header("idempotency-key", "f")
+      expect finisher.post("/networks/town/repairs/1/finish", "").status() == 200
+    },
+  )
 }
 
 test "the retry of any other refused write is tried afresh" {

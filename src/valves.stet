@@ -111,7 +111,22 @@ table Turn | position: Position {
 }
 
 data PositionReport is Json { position: Turn }
-data ValveKey is Json { network: Text, valve: Text }
+
+// `in_use` has the id of a repair that holds the valve.
+type Refusal = in_use(Int) | stuck | nothing_to_undo
+
+fn Refusal.to_error(self) -> error.Error {
+  match self {
+    :in_use(repair) => error.conflict("repair {repair} needs that valve closed", code: "in_use")
+    :stuck => error.conflict("that valve is stuck, so report it as working first", code: "stuck")
+    :nothing_to_undo =>
+      error.conflict("that valve has no position to take back", code: "nothing_to_undo")
+  }
+}
+
+// This is stored for retries, and an older build's has no `refusal`. A change that failed with its
+// refusal would roll its key back, and a late retry could then be carried out.
+data Decision is Json { network: Text, valve: Text, refusal: Refusal? = none }
 
 fn report_position(
   crew: Crew,
@@ -119,46 +134,60 @@ fn report_position(
   name: Name,
   id: Name,
   report: PositionReport,
-) -> Noted<NoNote, ValveKey> {
+) -> Noted<NoNote, Decision> {
   claim before access.Locked.valves(_) {
     last operations_rows.load returned loaded
-      and any check_turn(operations, valve, turn) returned _ {
-        identical(operations, loaded) and valve == id and turn == report.position
+      and any turn_refusal(operations, valve, turn) returned refusal {
+        identical(operations, loaded)
+          and valve == id
+          and turn == report.position
+          and refusal is none
       }
   }
 
+  claim before save(_, _, valve) {
+    last find_tracked returned was and valve == was.sent(report.position.position)
+  }
+
+  claim if succeeds { (result.reply.refusal is none) == (save called) }
   claim if succeeds {
     after access.Locked.valves(_) returned _ { operations_rows.update_repairs returned _ }
   }
 
   locked = access.lock_network(edit tx, crew, name)
-  check_turn(operations_rows.load(edit tx, locked.network), id, report.position)
+  if turn_refusal(operations_rows.load(edit tx, locked.network), id, report.position)
+      is some(refusal) {
+    return Noted { note: (), reply: Decision { network: name, valve: id, refusal } }
+  }
+
   save(edit tx, locked, find_tracked(edit tx, locked, id).sent(report.position.position))
 
   // This may be the last of a repair's nearest valves.
   layout = layout_rows.load_without_customers(edit tx, locked.network)
   _ = operations_rows.update_repairs(edit tx, locked, layout)
-  Noted { note: (), reply: ValveKey { network: name, valve: id } }
+  Noted { note: (), reply: Decision { network: name, valve: id } }
 }
 
-fn check_turn(operations: Operations, id: Text, turn: Turn) {
-  claim succeeds == match turn {
+fn turn_refusal(operations: Operations, id: Text, turn: Turn) -> Refusal? {
+  claim (result is none) == match turn {
     :open => not operations.must_stay_closed(id)
     :closed => operations.stuck.get(id) != some(:stuck_open)
   }
 
   if turn is :open
       and operations.active.first_where(repair => repair.valves.has(id)) is some(holder) {
-    fail error.conflict("repair {holder.id} needs that valve closed", code: "in_use")
+    return :in_use(holder.id)
   }
 
   if stuck_at(operations.condition(id)) is some(position) and position != turn.position {
-    fail error.conflict("that valve is stuck, so report it as working first", code: "stuck")
+    return :stuck
   }
+
+  none
 }
 
 // Nobody turns anything, so this is allowed while a repair holds the valve.
-fn undo_position(crew: Crew, edit tx: Tx, name: Name, id: Name) -> Noted<NoNote, ValveKey> {
+fn undo_position(crew: Crew, edit tx: Tx, name: Name, id: Name) -> Noted<NoNote, Decision> {
   // It saves no valve as `closed` that wasn't already.
   claim before save(_, _, valve) {
     last find_tracked returned was
@@ -166,26 +195,32 @@ fn undo_position(crew: Crew, edit tx: Tx, name: Name, id: Name) -> Noted<NoNote,
       and (valve.position != :closed or was.position is :closed)
   }
 
+  claim if succeeds { (result.reply.refusal is none) == (save called) }
   claim if succeeds {
     after access.Locked.valves(_) returned _ { operations_rows.update_repairs returned _ }
   }
 
   locked = access.lock_network(edit tx, crew, name)
-  restored = find_tracked(edit tx, locked, id).undone()
-    else fail error.conflict("that valve has no position to take back", code: "nothing_to_undo")
+  restored = find_tracked(edit tx, locked, id).undone() else return Noted {
+    note: (),
+    reply: Decision { network: name, valve: id, refusal: :nothing_to_undo },
+  }
+
   save(edit tx, locked, restored)
 
   // An undo closes no valve, but a repair in old data may still be waiting to narrow.
   layout = layout_rows.load_without_customers(edit tx, locked.network)
   _ = operations_rows.update_repairs(edit tx, locked, layout)
-  Noted { note: (), reply: ValveKey { network: name, valve: id } }
+  Noted { note: (), reply: Decision { network: name, valve: id } }
 }
 
 data Turned is Json { valve: Details, outage: Outage }
 
 // Turning a valve adds none to any list, so there's nothing to `also_close`.
-fn show_turned(crew: Crew, edit tx: Tx, key: ValveKey) -> Turned? {
-  reported = Reported { network: key.network, valve: key.valve, added: Set() }
+fn show_turned(crew: Crew, edit tx: Tx, decision: Decision) -> http.Attempt<Turned>? {
+  if decision.refusal is some(refusal) { return :refused(refusal.to_error()) }
+
+  reported = Reported { network: decision.network, valve: decision.valve, added: Set() }
   Outcome { valve, outage, .. } = try show_reported(crew, edit tx, reported)
-  Turned { valve, outage }
+  :passed(Turned { valve, outage })
 }
