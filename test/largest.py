@@ -34,6 +34,15 @@ with running() as server:
     assert call("GET", "/outage")["affected"] == trunk["affected"]
 
     assert call("PUT", "", city)["also_close"] == []
+    rerouted = {
+        **city,
+        "mains": [{**main, "to": "spare0"} if main["id"] == "e80-80" else main for main in city["mains"]],
+        "valves": [{**valve, "at": "spare0"} if valve["id"] == "e80-80.to" else valve for valve in city["valves"]],
+    }
+    assert call("PUT", "", rerouted, 409)["code"] == "in_use"
+    assert call("PUT", "/valves/trunk.to/position", {"position": "open"}, 409)["code"] == "in_use"
+    assert call("POST", f"/repairs/{trunk['id']}/finish", {"main": "e80-80"}, 409)["code"] == "wrong_main"
+
     finished = call("POST", f"/repairs/{trunk['id']}/finish", {"main": "trunk"})
     assert finished["reopen"] == ["trunk.from", "trunk.to"]
     assert call("GET", "/outage")["affected"] == street["affected"]
