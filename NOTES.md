@@ -1,7 +1,12 @@
 # Notes
 
 ## Open questions
-None.
+SPEC.md and the tickets leave this open. It has the answer that the service gives today.
+
+- **Should the upgrade distrust a `closed` that an older build saved?** It doesn't, though one may have
+  come from an undo, a retry or a wrong `stuck_closed`. Not all of those can be told from true ones, and
+  making them all `unknown` would stop every dig until its valves were confirmed. README.md says to
+  check them.
 
 ## Rules that must always hold
 1. Once I've closed the listed valves, no water can get from any reservoir to my leak.

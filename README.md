@@ -22,6 +22,11 @@ undo restores up to date, and it won't start again once this one has. If it had 
 either, the valves of active repairs start as `unknown` unless they're stuck closed, so crews have to
 report each as closed before it's safe to dig.
 
+**To upgrade from a build whose finish names no main,** stop every copy of it too, and have crews' clients
+send the main. That build could show an open valve as `closed`, after an undo, a wrong `stuck_closed` or
+a retry, and let a main be split under repair. The upgrade changes no data, so have crews check any
+valve that's `closed`, and the shutdown of any repair whose main was changed.
+
 ## Try it
 In another shell with the same `ADMIN_TOKEN`, add an engineer, and enter a network:
 
@@ -165,6 +170,8 @@ or a wrong undo, can also have the outage name the wrong people.
 - The check on a network passes just the valid ones, and no route saves any other.
 - No route saves a network that leaves out a main or a valve of the active repairs that it loaded,
   and that check refuses nothing else.
+- No route saves a network that changes an end of one of those repairs' mains, as it loaded them (17).
+  That check refuses nothing else, and passes a swap of `from` and `to`.
 - The check on supply refuses a network just when a customer is dry with every valve open.
 - The graph that's searched has the network's reservoirs, joints and valves, and no others.
 
@@ -185,9 +192,11 @@ or a wrong undo, can also have the outage name the wrong people.
 - If a slip changed a valve's position, an undo straight afterwards restores the old one, with
   `unknown` in place of `closed` (14), and leaves nothing more to take back. Sending the position that
   a valve already has changes nothing, so an undo after that takes back an earlier one, if there is one.
-- An undo saves a valve as `closed` only if it loaded it as `closed` (16).
+- A position, a report or an undo saves a valve as `closed` only if it loaded it as `closed`, or the
+  crew sent `closed` or `stuck_closed` (16). A position or an undo that records a refusal saves no valve.
 - A valve that's reported as stuck open becomes `open`, and an undo straight afterwards leaves it so.
   One that's reported as stuck closed becomes `closed`, and such an undo never makes it `open`.
+  One that's reported as `working` becomes `unknown` if it was stuck closed, and otherwise stays put.
 - A replacement keeps each valve's position, and the one that an undo would restore. If the valve has
   moved, `closed` becomes `unknown` in both.
 - A repair's `to_close` has just those of its valves that aren't `closed`. It's `safe_to_dig` just
@@ -195,6 +204,7 @@ or a wrong undo, can also have the outage name the wrong people.
   that isn't `closed` is really open (10).
 - Opening the valves on `to_open` lets no water reach a repair that's safe to dig now (11). That
   doesn't cover a crew still in the trench of one that has stopped being safe, as after an undo.
+- A finish is only saved if the request names the main of the repair that it loaded (17).
 - The outage's `to_open` has just the working valves that aren't `open` and that no active repair
   holds (11, 12). A finished repair's has just those of them that are on its `reopen`.
 
@@ -221,8 +231,9 @@ code that joins the steps. So these are only tested:
   That includes that a loaded network is still valid, and a loaded list still isolates its leak.
 - A new leak is given its list. Updating the repairs saves the lists that the rules above call for,
   and passes the valves that they gained on to `also_close`.
-- A position, an undo or a report of a condition applies its rule above to the right valve, and saves
-  the result.
+- A position, an undo or a report of a condition loads the right valve, and an undo saves just what
+  its rule above gives.
+- A refusal is kept with its key, and a retry isn't carried out (18).
 - Each check and reply is given the right data, and the reply that was worked out is the one sent.
 
 ## What's only tested
@@ -232,7 +243,10 @@ code that joins the steps. So these are only tested:
   that has moved to be open until a crew is sent to it. Crews also turn valves, both from their
   lists and at random, and the model says which repairs are then safe to dig, and which narrow.
 - Those crews take positions back too. After each undo, every valve's position and condition is
-  compared with the model's (15).
+  compared with the model's (15). After every step, each `closed` has to rest on a crew's word (16).
+- They also finish repairs under the wrong main, while the engineer splits and reroutes mains (17), and
+  they retry their earlier positions and undos (18). A key's 24 hours, a retry that races its first
+  try, and keys that an older build saved have tests of their own.
 - The positions of valves in old data, that they can't be taken back, and the choice between `in_use`
   and `stuck` are tested.
 - Changes to a network take turns, by a lock on its row. That's tested with crews who report at the
