@@ -75,7 +75,7 @@ may. A paged list takes `limit` and `after`, which is the last page's `next`.
 | Route | Role | What it does |
 |-|-|-|
 | `POST /accounts` | admin | Adds an account, with a `name` and a `role` |
-| `POST /accounts/:id/token` | admin | Issues its token, and ends its last one |
+| `POST /accounts/:id/token` | admin | Issues its token, and ends its last one. It ignores an `Idempotency-Key`, so a retry issues another |
 | `PUT /networks/:name` | engineer | Enters or replaces a network. `also_close` has the valves that active repairs gained, and any of theirs that moved. `cannot_isolate` has the ids of those that no valves can isolate, whose crews need warning, and `unsafe` has the ids of all that aren't safe to dig |
 | `GET /networks`, `GET /networks/:name` | planner | Pages through the networks, or shows one |
 | `POST /networks/:name/repairs` | crew | Reports a leak in a `main`, and answers with its repair |
@@ -117,8 +117,8 @@ back already or was sent to a build that had no undo.
 - **Don't undo a position that was refused, or that the valve already had.** Those don't count as
   sent, so you'd take back an earlier one, which may be right. If you can't tell, ask whoever turned
   the valve last.
-- A repair that has narrowed doesn't get its other valves back. If the reply shows that a repair is
-  no longer safe to dig, warn its crew.
+- A repair that has narrowed doesn't get its other valves back, so they may still be opened. If the
+  reply shows that a repair is no longer safe to dig, warn its crew.
 - A valve that has since stuck open stays `open`, and one that has since stuck closed doesn't go back
   to `open`, even if it's been mended. One that has since moved is `unknown` in place of `closed`.
 
