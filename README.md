@@ -24,8 +24,8 @@ report each as closed before it's safe to dig.
 
 **To upgrade from a build whose finish names no main,** stop every copy of it too, and have crews' clients
 send the main. That build could show an open valve as `closed`, after an undo, a wrong `stuck_closed` or
-a retry, and let a main be split under repair. The upgrade changes no data, so have crews check any
-valve that's `closed`, and the shutdown of any repair whose main was changed.
+a retry, and let a main be split under repair. The upgrade keeps each `closed` that it saved, so have
+crews check those valves, and the shutdown of any repair whose main was changed.
 
 ## Try it
 In another shell with the same `ADMIN_TOKEN`, add an engineer, and enter a network:
@@ -170,7 +170,7 @@ or a wrong undo, can also have the outage name the wrong people.
 - The check on a network passes just the valid ones, and no route saves any other.
 - No route saves a network that leaves out a main or a valve of the active repairs that it loaded,
   and that check refuses nothing else.
-- No route saves a network that changes an end of one of those repairs' mains, as it loaded them (17).
+- No route saves a network that changes an end of one of those repairs' mains, as it loaded them (13).
   That check refuses nothing else, and passes a swap of `from` and `to`.
 - The check on supply refuses a network just when a customer is dry with every valve open.
 - The graph that's searched has the network's reservoirs, joints and valves, and no others.
@@ -180,7 +180,7 @@ or a wrong undo, can also have the outage name the wrong people.
 - No list has a valve that's stuck open. A leak is `cannot_isolate` just when water would reach it
   with all the rest closed (2).
 - If a repair's nearest valves isolate its leak and are all `closed`, it holds just those. Otherwise
-  it lets go of no valve of the network, unless that's stuck open (13).
+  it lets go of no valve of the network, unless that's stuck open (10).
 - A list gains the nearest valves that can be closed, if those isolate the leak, and no others.
 - A leak's first list keeps water wherever any safe choice of valves would, whichever valves are
   closed already (6).
@@ -188,12 +188,12 @@ or a wrong undo, can also have the outage name the wrong people.
 
 **Turning valves and digging**
 - A position that a crew sends is only saved after a check. That refuses just the opening of a valve
-  that an active repair holds or that's stuck closed, and the closing of one that's stuck open (11).
+  that an active repair holds or that's stuck closed, and the closing of one that's stuck open (3).
 - If a slip changed a valve's position, an undo straight afterwards restores the old one, with
-  `unknown` in place of `closed` (14), and leaves nothing more to take back. Sending the position that
+  `unknown` in place of `closed` (11), and leaves nothing more to take back. Sending the position that
   a valve already has changes nothing, so an undo after that takes back an earlier one, if there is one.
 - A position, a report or an undo saves a valve as `closed` only if it loaded it as `closed`, or the
-  crew sent `closed` or `stuck_closed` (16). A position or an undo that records a refusal saves no valve.
+  crew sent `closed` or `stuck_closed` (12). A position or an undo that records a refusal saves no valve.
 - A valve that's reported as stuck open becomes `open`, and an undo straight afterwards leaves it so.
   One that's reported as stuck closed becomes `closed`, and such an undo never makes it `open`.
   One that's reported as `working` becomes `unknown` if it was stuck closed, and otherwise stays put.
@@ -201,12 +201,12 @@ or a wrong undo, can also have the outage name the wrong people.
   moved, `closed` becomes `unknown` in both.
 - A repair's `to_close` has just those of its valves that aren't `closed`. It's `safe_to_dig` just
   when it's enclosed and has none left to close. No water can then reach its leak, even if every valve
-  that isn't `closed` is really open (10).
-- Opening the valves on `to_open` lets no water reach a repair that's safe to dig now (11). That
+  that isn't `closed` is really open (1).
+- Opening the valves on `to_open` lets no water reach a repair that's safe to dig now (3). That
   doesn't cover a crew still in the trench of one that has stopped being safe, as after an undo.
-- A finish is only saved if the request names the main of the repair that it loaded (17).
+- A finish is only saved if the request names the main of the repair that it loaded (13).
 - The outage's `to_open` has just the working valves that aren't `open` and that no active repair
-  holds (11, 12). A finished repair's has just those of them that are on its `reopen`.
+  holds (3, 5). A finished repair's has just those of them that are on its `reopen`.
 
 **What people are told**
 - A crew's closing list, and the outage's, have just that repair's valves. A leak that can't be
@@ -221,9 +221,9 @@ or a wrong undo, can also have the outage name the wrong people.
   valve's own `keep_closed` follows the same rule.
 - The outage has every active repair, and every valve that's held, stuck closed or not `open`. It
   names just the customers who have no path from a reservoir to any of their mains with those closed
-  (4, 12). A repair names just those whom it would leave dry alone, or who would have water but for
+  (4, 5). A repair names just those whom it would leave dry alone, or who would have water but for
   it while the `to_open` valves stay closed.
-- Each household is named and counted once (5).
+- Each household is named and counted once (4).
 
 **Where the proofs stop.** They cover how each answer is worked out, but not the SQL, nor most of the
 code that joins the steps. So these are only tested:
@@ -233,7 +233,7 @@ code that joins the steps. So these are only tested:
   and passes the valves that they gained on to `also_close`.
 - A position, an undo or a report of a condition loads the right valve, and an undo saves just what
   its rule above gives.
-- A refusal is kept with its key, and a retry isn't carried out (18).
+- A refusal is kept with its key, and a retry isn't carried out (14).
 - Each check and reply is given the right data, and the reply that was worked out is the one sent.
 
 ## What's only tested
@@ -243,9 +243,9 @@ code that joins the steps. So these are only tested:
   that has moved to be open until a crew is sent to it. Crews also turn valves, both from their
   lists and at random, and the model says which repairs are then safe to dig, and which narrow.
 - Those crews take positions back too. After each undo, every valve's position and condition is
-  compared with the model's (15). After every step, each `closed` has to rest on a crew's word (16).
-- They also finish repairs under the wrong main, while the engineer splits and reroutes mains (17), and
-  they retry their earlier positions and undos (18). A key's 24 hours, a retry that races its first
+  compared with the model's (11). After every step, each `closed` has to rest on a crew's word (12).
+- They also finish repairs under the wrong main, while the engineer splits and reroutes mains (13), and
+  they retry their earlier positions and undos (14). A key's 24 hours, a retry that races its first
   try, and keys that an older build saved have tests of their own.
 - The positions of valves in old data, that they can't be taken back, and the choice between `in_use`
   and `stuck` are tested.
@@ -263,7 +263,7 @@ On every commit, the database refuses:
 
 - to change a finished repair;
 - to let an active repair drop a valve, unless that's in its network, and either it's stuck open or
-  the repair is enclosed and left with just its nearest valves, all `closed` (13). The database finds
+  the repair is enclosed and left with just its nearest valves, all `closed` (10). The database finds
   the nearest valves for itself;
 - to mark a valve as stuck open while an active repair still lists it;
 - to remove an active repair's main;
