@@ -1,4 +1,5 @@
-// Callers for the tests that run the whole server.
+// Callers for the tests that run the whole server. They work on the network "town", and know a
+// repair by its id.
 import json
 import server/scenarios { Reply, TestClient, as_user }
 import ./access { Role }
@@ -30,8 +31,26 @@ pub fn report_leak(crew: TestClient, main: Str) -> Reply {
   crew.post("/networks/town/repairs", json.object().text("main", main).finish())
 }
 
+// Reports a leak, and returns the id of its repair.
+pub fn start_repair(crew: TestClient, main: Str) -> Int { report_leak(crew, main).int_at("id") }
+
+pub fn show_repair(user: TestClient, id: Int) -> Reply { user.get("/networks/town/repairs/{id}") }
+pub fn show_outage(user: TestClient) -> Reply { user.get("/networks/town/outage") }
+
+// Whether the repair is safe to dig, and its `to_close`, as in `unsafe ["v2"]`.
+pub fn digging(user: TestClient, id: Int) -> Text {
+  reply = show_repair(user, id)
+  verdict = if json.decode<Bool>(reply.json_at("safe_to_dig")) { "safe" } else { "unsafe" }
+  "{verdict} {reply.json_at("to_close")}"
+}
+
 pub fn finish(crew: TestClient, id: Int, main: Str) -> Reply {
-  crew.post("/networks/town/repairs/{id}/finish", json.object().text("main", main).finish())
+  finish_with(crew, id, json.object().text("main", main).finish())
+}
+
+// For a finish whose body may not name a main.
+pub fn finish_with(crew: TestClient, id: Int, body: Str) -> Reply {
+  crew.post("/networks/town/repairs/{id}/finish", body)
 }
 
 pub fn report_valve(crew: TestClient, valve: Str, condition: Condition) -> Reply {

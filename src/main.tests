@@ -8,10 +8,14 @@ import server/db { Schema }
 import server/scenarios { TestClient, anonymous, becomes_true, checkpoint, kill, move_clock, start }
 import server/test_db
 import ./clients {
-  add_user, admin, admin_token, close, finish, is_conflict, report_leak, report_valve, set_up_town,
-  turn, undo,
+  add_user, admin, admin_token, close, digging, finish, finish_with, is_conflict, report_leak,
+  report_valve, set_up_town, show_outage, show_repair, start_repair, turn, undo,
 }
 import ./field_day
+import ./gardens {
+  gardens_with, gardens_with_v2_for_v3, positions, set_up_kloof_leak, set_up_wide_repair,
+  split_gardens,
+}
 import ./hand_edits
 import ./layout
 import ./sample
@@ -101,7 +105,7 @@ test "a leak gets its closing list, its dry households and its tanker sites" {
 
     kill()
     start([])
-    expect crew.get("/networks/town/repairs/{leak.int_at("id")}").body == leak.body
+    expect show_repair(crew, leak.int_at("id")).body == leak.body
   })
 }
 
@@ -112,7 +116,7 @@ test "a leak has to be in a main of the network, and a repair is only found in i
     expect refusal.status() == 400 and refusal.text_at("field") == "main"
     expect crew.post("/networks/other/repairs", `{"main":"ab"}`).status() == 404
 
-    id = report_leak(crew, "ab").int_at("id")
+    id = start_repair(crew, "ab")
     expect admin().put("/networks/other", json.encode(sample.ring())).status() == 201
     expect crew.get("/networks/other/repairs/{id}").status() == 404
   })
@@ -146,7 +150,7 @@ test "a retry doesn't report a leak twice, even if a reply is lost" {
 test "a valve that two repairs share is reopened by the second to finish" {
   with_server(() => {
     crew = set_up_town()
-    (first, second) = (report_leak(crew, "ab").int_at("id"), report_leak(crew, "bc").int_at("id"))
+    (first, second) = (start_repair(crew, "ab"), start_repair(crew, "bc"))
 
     done = finish(crew, first, "ab")
     expect done.status() == 200 and done.text_at("status") == "finished"
@@ -164,34 +168,31 @@ test "a crew that mistypes its repair's number doesn't finish another's" {
     _ = report_leak(crew, "mill")
     close(crew, ["v1", "v2", "v3"])
 
-    path = "{repair}/finish"
-    expect is_conflict(crew.post(path, `{"main":"mill"}`), "wrong_main")
-    expect is_conflict(crew.post(path, `{"main":"nowhere"}`), "wrong_main")
-    expect crew.post(path, "").status() == 400 and crew.post(path, `{}`).status() == 400
+    expect is_conflict(finish(crew, repair, "mill"), "wrong_main")
+    expect is_conflict(finish(crew, repair, "nowhere"), "wrong_main")
+    for body in ["", `{}`] { expect finish_with(crew, repair, body).status() == 400 }
+
     expect digging(crew, repair) == "safe []" and is_conflict(turn(crew, "v1", :open), "in_use")
 
-    done = crew.post(path, `{"main":"kloof"}`)
+    done = finish(crew, repair, "kloof")
     expect done.status() == 200 and done.json_at("to_open") == `["v1"]`
     expect done.json_at("keep_closed") == `["v2"]`
-    expect crew.post(path, `{"main":"kloof"}`).body == done.body
-    expect is_conflict(crew.post(path, `{"main":"mill"}`), "wrong_main")
+    expect finish(crew, repair, "kloof").body == done.body
+    expect is_conflict(finish(crew, repair, "mill"), "wrong_main")
   })
 }
 
 test "finishing an unknown repair gets 404, with or without a main" {
   with_server(() => {
     crew = set_up_town(sample.gardens())
-    for body in ["", `{}`, `{"main":"kloof"}`] {
-      expect crew.post("/networks/town/repairs/1/finish", body).status() == 404
-    }
+    for body in ["", `{}`, `{"main":"kloof"}`] { expect finish_with(crew, 1, body).status() == 404 }
   })
 }
 
 test "a repeated finish doesn't reopen a valve that a later repair needs" {
   with_server(() => {
     crew = set_up_town()
-    (id, retrying) =
-      (report_leak(crew, "ab").int_at("id"), crew.with_header("idempotency-key", "k"))
+    (id, retrying) = (start_repair(crew, "ab"), crew.with_header("idempotency-key", "k"))
     done = finish(retrying, id, "ab")
     expect done.json_at("reopen") == `["ab-a","ab-b"]`
 
@@ -206,7 +207,7 @@ test "when two repairs finish at once, the valve that they share isn't forgotten
   with_server(() => {
     crew = set_up_town()
     mains: List<Text> = ["ab", "bc"]
-    ids = mains.map(main_id => report_leak(crew, main_id).int_at("id"))
+    ids = mains.map(main_id => start_repair(crew, main_id))
     lists = simulate(
       only: [],
       () => tasks.map_index(2, i => finish(crew, ids[i], mains[i]).json_at("reopen")),
@@ -224,13 +225,13 @@ test "a household that is dry under two shutdowns counts once" {
     expect spur.int_at("affected.household_count") == 1
     expect trunk.int_at("affected.household_count") == 4
 
-    both = crew.get("/networks/town/outage")
+    both = show_outage(crew)
     expect both.int_at("repairs.size") == 2 and both.int_at("affected.household_count") == 4
     expect both.json_at("closed_valves") == `["ab-a","da-a","spur-c","trunk-dam"]`
     expect both.json_at("affected.tanker_sites") == `["clinic","hospital"]`
 
     _ = finish(crew, trunk.int_at("id"), "trunk")
-    expect crew.get("/networks/town/outage").json_at("affected") == spur.json_at("affected")
+    expect show_outage(crew).json_at("affected") == spur.json_at("affected")
   })
 }
 
@@ -240,9 +241,9 @@ test "two shutdowns on a loop cut off those whom neither would alone" {
     first = report_leak(crew, "ab")
     expect first.json_at("affected.tanker_sites") == "[]"
     expect report_leak(crew, "da").json_at("affected.tanker_sites") == `["clinic","hospital"]`
-    expect crew.get("/networks/town/repairs/{first.int_at("id")}").json_at("affected.households")
+    expect show_repair(crew, first.int_at("id")).json_at("affected.households")
       == `["abrahams","botha","essop"]`
-    expect crew.get("/networks/town/outage").int_at("affected.household_count") == 4
+    expect show_outage(crew).int_at("affected.household_count") == 4
   })
 }
 
@@ -268,15 +269,15 @@ test "a stuck valve widens every shutdown that relied on it, and later ones too"
 test "a leak that can't be isolated gets a closing list once its valve is mended" {
   with_server(() => {
     crew = set_up_town()
-    path = "/networks/town/repairs/{report_leak(crew, "trunk").int_at("id")}"
+    repair = start_repair(crew, "trunk")
     stuck = report_valve(crew, "trunk-dam", :stuck_open)
     expect stuck.text_at("outage.repairs.0.status") == "cannot_isolate"
     expect not stuck.contains("closing_list")
-    expect crew.get(path).json_at("stuck_valves") == `["trunk-dam"]`
-    expect crew.get(path).json_at("keep_closed") == `["ab-a","da-a"]`
+    expect show_repair(crew, repair).json_at("stuck_valves") == `["trunk-dam"]`
+    expect show_repair(crew, repair).json_at("keep_closed") == `["ab-a","da-a"]`
 
     expect report_valve(crew, "trunk-dam", :working).json_at("also_close") == `["trunk-dam"]`
-    expect crew.get(path).json_at("closing_list") == `["ab-a","da-a","trunk-dam"]`
+    expect show_repair(crew, repair).json_at("closing_list") == `["ab-a","da-a","trunk-dam"]`
   })
 }
 
@@ -295,10 +296,10 @@ test "a repeated report doesn't ask for a valve that has since stuck open" {
 test "those behind a valve that's stuck closed stay dry until it's mended and opened" {
   with_server(() => {
     crew = set_up_town()
-    id = report_leak(crew, "spur").int_at("id")
+    id = start_repair(crew, "spur")
     _ = report_valve(crew, "spur-c", :stuck_closed)
     expect finish(crew, id, "spur").json_at("reopen") == "[]"
-    expect crew.get("/networks/town/outage").json_at("affected.tanker_sites") == `["clinic"]`
+    expect show_outage(crew).json_at("affected.tanker_sites") == `["clinic"]`
 
     mended = report_valve(crew, "spur-c", :working)
     expect mended.json_at("valve.keep_closed") == "false"
@@ -316,8 +317,7 @@ test "a leak and stuck valves that are reported at once all end up in its list" 
       else => report_valve(crew, "bc-c", :stuck_open).status()
     }))
 
-    expect crew.get("/networks/town/outage").json_at("repairs.0.closing_list")
-      == `["ab-a","cd-c","spur-c"]`
+    expect show_outage(crew).json_at("repairs.0.closing_list") == `["ab-a","cd-c","spur-c"]`
   })
 }
 
@@ -325,7 +325,7 @@ test "the database refuses to let an active repair drop a working valve, or to r
   with_server(() => {
     crew = set_up_town()
     _ = report_leak(crew, "ab")
-    _ = finish(crew, report_leak(crew, "bc").int_at("id"), "bc")
+    _ = finish(crew, start_repair(crew, "bc"), "bc")
     with db.Pool = db.new_pool(), db.Db = test_db.of_scene() {
       expect db.execute("update repair set valves = array['ab-a'] where main = 'ab'") fails _
       expect db.execute(
@@ -347,15 +347,14 @@ test "a new main that bypasses a shutdown widens it, and a stuck valve stays stu
     ring.mains.push(layout.Main { id: "bypass", from: "e", to: "b" })
     expect admin().put("/networks/town", json.encode(ring)).json_at("also_close")
       == `["ab-a","bc-c"]`
-    expect crew.get("/networks/town/outage").json_at("repairs.0.closing_list")
-      == `["ab-a","bc-c","spur-c"]`
+    expect show_outage(crew).json_at("repairs.0.closing_list") == `["ab-a","bc-c","spur-c"]`
   })
 }
 
 test "an engineer is told when a new main lets water into a repair, and no valve can stop it" {
   with_server(() => {
     crew = set_up_town()
-    (id, _) = (report_leak(crew, "spur").int_at("id"), report_leak(crew, "ab"))
+    (id, _) = (start_repair(crew, "spur"), report_leak(crew, "ab"))
 
     var ring = sample.ring()
     ring.mains.push(layout.Main { id: "bypass", from: "dam", to: "e" })
@@ -372,7 +371,7 @@ test "an engineer is told when a new main lets water into a repair, and no valve
 test "a repair's main and valves can't be removed until it's finished" {
   with_server(() => {
     crew = set_up_town()
-    id = report_leak(crew, "cd").int_at("id")
+    id = start_repair(crew, "cd")
 
     var ring = sample.ring()
     if each(true, false) { ring.mains[2].id = "renamed" } else { ring.valves[3].id = "renamed" }
@@ -384,19 +383,8 @@ test "a repair's main and valves can't be removed until it's finished" {
     expect refusal.status() == 409 and refusal.text_at("code") == "in_use"
     _ = finish(crew, id, "cd")
     expect admin().put("/networks/town", json.encode(ring)).status() == 200
-    expect crew.get("/networks/town/repairs/{id}").text_at("status") == "finished"
+    expect show_repair(crew, id).text_at("status") == "finished"
   })
-}
-
-// The gardens, with kloof split at a new junction. The half by the reservoir keeps its id.
-fn split_gardens() -> Text {
-  var gardens = sample.gardens()
-  gardens.junctions.push("c")
-  gardens.mains[0].to = "c"
-  gardens.mains.push(layout.Main { id: "kloof2", from: "c", to: "a" })
-  gardens.valves[1].main = "kloof2"
-  gardens.valves.push(layout.Valve { id: "v4", main: "kloof", at: "c" })
-  json.encode(gardens)
 }
 
 test "a main can't be split until its repair is finished, though its ends can be swapped" {
@@ -413,7 +401,7 @@ test "a main can't be split until its repair is finished, though its ends can be
     expect reply.status() == 200
     expect reply.json_at("also_close") == "[]" and reply.json_at("unsafe") == "[]"
 
-    _ = crew.post("{repair}/finish", `{"main":"kloof"}`)
+    _ = finish(crew, repair, "kloof")
     expect admin().put("/networks/town", split_gardens()).status() == 200
   })
 }
@@ -438,7 +426,7 @@ test "a repair keeps a valve that's moved away, and gains those that take its pl
     ring.valves[6] = layout.Valve { id: "spur-c", main: "da", at: "d" }
     expect admin().put("/networks/town", json.encode(ring)).json_at("also_close")
       == `["bc-c","cd-c","spur-c"]`
-    expect crew.get("/networks/town/outage").json_at("closed_valves") == `["bc-c","cd-c","spur-c"]`
+    expect show_outage(crew).json_at("closed_valves") == `["bc-c","cd-c","spur-c"]`
   })
 }
 
@@ -459,7 +447,7 @@ test "a leak that's reported as its valve is removed gets a list for the network
     is_removed = crew.get("/networks/town/valves/ab-b").status() == 404
     expect statuses[engineer_turn] == if is_removed { 200 } else { 409 }
     expect statuses[1 - engineer_turn] == 201
-    expect crew.get("/networks/town/outage").json_at("repairs.0.closing_list")
+    expect show_outage(crew).json_at("repairs.0.closing_list")
       == if is_removed { `["ab-a","bc-c"]` } else { `["ab-a","ab-b"]` }
   })
 }
@@ -475,7 +463,7 @@ fn remove_main(id: Text) {
 test "the database keeps an active repair's main in its network" {
   with_server(() => {
     crew = set_up_town()
-    id = report_leak(crew, "cd").int_at("id")
+    id = start_repair(crew, "cd")
     with db.Pool = db.new_pool(), db.Db = test_db.of_scene() {
       expect remove_main("cd") fails _
       _ = finish(crew, id, "cd")
@@ -504,33 +492,14 @@ test "the database has a repair drop a valve that's stuck open, but not one that
 
 // ## Moving a valve
 
-// Enters the gardens, and reports a leak in kloof. Returns its crew, and the path of its repair.
-fn set_up_kloof_leak() -> (TestClient, Text) {
-  crew = set_up_town(sample.gardens())
-  leak = report_leak(crew, "kloof")
-  expect leak.json_at("closing_list") == `["v1","v2"]`
-  (crew, "/networks/town/repairs/{leak.int_at("id")}")
-}
-
-// The gardens with just these valves, each given as its id, its main and its node.
-fn gardens_with(valves: [(Str, Str, Str)]) -> Text {
-  var gardens = sample.gardens()
-  gardens.valves = valves.map(((id, main, at)) => layout.Valve { id, main, at })
-  json.encode(gardens)
-}
-
-fn gardens_with_v2_for_v3() -> Text {
-  gardens_with([("v1", "kloof", "molteno"), ("v2", "mill", "b")])
-}
-
 test "a crew is sent to a valve on its list that has moved" {
   with_server(() => {
     (crew, repair) = set_up_kloof_leak()
     reply = admin().put("/networks/town", gardens_with_v2_for_v3())
     expect reply.status() == 200 and reply.json_at("also_close") == `["v2"]`
     expect reply.json_at("cannot_isolate") == "[]"
-    expect crew.get(repair).json_at("closing_list") == `["v1","v2"]`
-    expect crew.get(repair).json_at("affected.tanker_sites") == `["clinic"]`
+    expect show_repair(crew, repair).json_at("closing_list") == `["v1","v2"]`
+    expect show_repair(crew, repair).json_at("affected.tanker_sites") == `["clinic"]`
   })
 }
 
@@ -543,7 +512,7 @@ test "a retry names a moved valve while it's needed, and a new request moves not
     expect admin().put("/networks/town", body).json_at("also_close") == "[]"
 
     if each(true, false) {
-      _ = crew.post("{repair}/finish", `{"main":"kloof"}`)
+      _ = finish(crew, repair, "kloof")
     } else {
       _ = report_valve(crew, "v2", :stuck_open)
     }
@@ -557,7 +526,7 @@ test "a valve that has moved and one that's gained are each named once, in order
     (crew, repair) = set_up_kloof_leak()
     body = gardens_with([("v1", "kloof", "molteno"), ("v2", "mill", "b"), ("v3", "kloof", "a")])
     expect admin().put("/networks/town", body).json_at("also_close") == `["v2","v3"]`
-    expect crew.get(repair).json_at("closing_list") == `["v1","v2","v3"]`
+    expect show_repair(crew, repair).json_at("closing_list") == `["v1","v2","v3"]`
   })
 }
 
@@ -566,7 +535,7 @@ test "valves that swap the ends of a main have both moved" {
     (crew, repair) = set_up_kloof_leak()
     body = gardens_with([("v1", "kloof", "a"), ("v2", "kloof", "molteno"), ("v3", "mill", "b")])
     expect admin().put("/networks/town", body).json_at("also_close") == `["v1","v2"]`
-    expect crew.get(repair).json_at("closing_list") == `["v1","v2"]`
+    expect show_repair(crew, repair).json_at("closing_list") == `["v1","v2"]`
   })
 }
 
@@ -584,23 +553,16 @@ test "a crew that can't isolate its leak is sent to a moved valve that it keeps 
   with_server(() => {
     (crew, repair) = set_up_kloof_leak()
     _ = report_valve(crew, "v1", :stuck_open)
-    expect crew.get(repair).json_at("keep_closed") == `["v2"]`
+    expect show_repair(crew, repair).json_at("keep_closed") == `["v2"]`
 
     body = gardens_with([("v1", "kloof", "molteno"), ("v2", "mill", "a"), ("v3", "mill", "b")])
     reply = admin().put("/networks/town", body)
     expect reply.json_at("also_close") == `["v2"]`
-    expect reply.json_at("cannot_isolate") == "[{crew.get(repair).int_at("id")}]"
+    expect reply.json_at("cannot_isolate") == "[{repair}]"
   })
 }
 
 // ## Positions
-
-// Those of the gardens' three valves.
-fn positions(crew: TestClient, network: Str = "town") -> Text {
-  ["v1", "v2", "v3"]
-    .map(id => crew.get("/networks/{network}/valves/{id}").text_at("position"))
-    .join(" ")
-}
 
 test "a valve is where it stuck, and once it's mended is open or unknown" {
   with_server(() => {
@@ -619,7 +581,7 @@ test "a crew may turn a valve that nobody listed, unless it's stuck the other wa
     closed = turn(crew, "v3", :closed)
     expect closed.status() == 200 and positions(crew) == "open open closed"
     expect closed.json_at("valve") == crew.get("/networks/town/valves/v3").body
-    expect closed.json_at("outage") == crew.get("/networks/town/outage").body
+    expect closed.json_at("outage") == show_outage(crew).body
     expect turn(crew, "v3", :open).text_at("valve.position") == "open"
 
     _ = (report_valve(crew, "v2", :stuck_open), report_valve(crew, "v3", :stuck_closed))
@@ -720,9 +682,9 @@ test "in old data, a repair's valves are unknown, and one that's stuck closed is
     expect positions(admin()) == "unknown unknown closed"
     expect positions(admin(), "other") == "open open open"
 
-    expect digging(admin(), "/networks/town/repairs/1") == `unsafe ["v1","v2"]`
+    expect digging(admin(), 1) == `unsafe ["v1","v2"]`
 
-    shown = admin().get("/networks/town/outage")
+    shown = show_outage(admin())
     expect shown.json_at("closed_valves") == `["v1","v2","v3"]` and shown.json_at("to_open") == "[]"
     expect shown.json_at("affected")
       == `{"household_count":1,"households":["12-kloof"],"tanker_sites":["clinic"]}`
@@ -730,18 +692,6 @@ test "in old data, a repair's valves are unknown, and one that's stuck closed is
 }
 
 // ## Digging
-
-// Whether the repair is safe to dig, and its `to_close`.
-fn digging(crew: TestClient, repair: Str) -> Text {
-  reply = crew.get(repair)
-  verdict = if json.decode<Bool>(reply.json_at("safe_to_dig")) { "safe" } else { "unsafe" }
-  "{verdict} {reply.json_at("to_close")}"
-}
-
-// Reports a leak, and returns the path of its repair.
-fn start_repair(crew: TestClient, main_id: Str) -> Text {
-  "/networks/town/repairs/{report_leak(crew, main_id).int_at("id")}"
-}
 
 test "a repair is safe to dig once its last valve is closed" {
   with_server(() => {
@@ -761,7 +711,7 @@ test "a closed valve serves any repair, and a late retry doesn't open it" {
     close(crew, ["v1", "v2"])
     expect digging(crew, first) == "safe []" and digging(crew, second) == `unsafe ["v3"]`
 
-    done = crew.post("{first}/finish", `{"main":"kloof"}`)
+    done = finish(crew, first, "kloof")
     expect done.json_at("reopen") == `["v1"]` and done.json_at("to_open") == `["v1"]`
     expect done.json_at("keep_closed") == `["v2"]`
     expect is_conflict(turn(crew, "v2", :open), "in_use")
@@ -788,12 +738,12 @@ test "a replacement that moves a repair's closed valves makes it unsafe" {
     body = gardens_with([("v1", "kloof", "a"), ("v2", "kloof", "molteno"), ("v3", "mill", "b")])
     reply = admin().put("/networks/town", body)
     expect reply.json_at("also_close") == `["v1","v2"]`
-    expect reply.json_at("unsafe") == "[{crew.get(repair).int_at("id")}]"
+    expect reply.json_at("unsafe") == "[{repair}]"
     expect positions(crew) == "unknown unknown open"
     expect digging(crew, repair) == `unsafe ["v1","v2"]`
 
-    expect crew.post("{repair}/finish", `{"main":"kloof"}`).json_at("to_open") == `["v1","v2"]`
-    expect crew.get("/networks/town/outage").json_at("affected.households") == `["12-kloof"]`
+    expect finish(crew, repair, "kloof").json_at("to_open") == `["v1","v2"]`
+    expect show_outage(crew).json_at("affected.households") == `["12-kloof"]`
   })
 }
 
@@ -836,7 +786,7 @@ test "a repair that can't be isolated isn't safe, though it has nothing left to 
     (crew, repair) = set_up_kloof_leak()
     close(crew, ["v1", "v2"])
     expect report_valve(crew, "v1", :stuck_open).text_at("valve.position") == "open"
-    expect crew.get(repair).text_at("status") == "cannot_isolate"
+    expect show_repair(crew, repair).text_at("status") == "cannot_isolate"
     expect digging(crew, repair) == "unsafe []"
     expect is_conflict(turn(crew, "v2", :open), "in_use")
 
@@ -868,10 +818,10 @@ test "people stay on the outage after a repair, until its valves are opened" {
   with_server(() => {
     (crew, repair) = set_up_kloof_leak()
     close(crew, ["v1", "v2"])
-    done = crew.post("{repair}/finish", `{"main":"kloof"}`)
+    done = finish(crew, repair, "kloof")
     expect done.json_at("reopen") == `["v1","v2"]` and done.json_at("to_open") == `["v1","v2"]`
 
-    left = crew.get("/networks/town/outage")
+    left = show_outage(crew)
     expect left.json_at("repairs") == "[]" and left.json_at("affected.households") == `["12-kloof"]`
     expect left.json_at("closed_valves") == `["v1","v2"]`
       and left.json_at("to_open") == `["v1","v2"]`
@@ -880,8 +830,8 @@ test "people stay on the outage after a repair, until its valves are opened" {
     expect opened.json_at("outage.affected")
       == `{"household_count":0,"households":[],"tanker_sites":[]}`
     expect opened.json_at("outage.to_open") == `["v1"]`
-    expect crew.get(repair).json_at("to_open") == `["v1"]`
-    expect crew.get(repair).json_at("reopen") == `["v1","v2"]`
+    expect show_repair(crew, repair).json_at("to_open") == `["v1"]`
+    expect show_repair(crew, repair).json_at("reopen") == `["v1","v2"]`
   })
 }
 
@@ -904,38 +854,23 @@ test "a mended valve is to be opened, and until then a new leak cuts off more pe
       == `{"household_count":1,"households":["12-kloof"],"tanker_sites":["clinic"]}`
 
     close(crew, ["v1", "v2"])
-    expect crew.get("/networks/town/repairs/{leak.int_at("id")}").json_at("affected")
-      == leak.json_at("affected")
+    expect show_repair(crew, leak.int_at("id")).json_at("affected") == leak.json_at("affected")
   })
 }
 
 // ## Narrowing
 
-// The repair in kloof is widened to v3 while v2 is stuck open, and then v2 is mended.
-fn set_up_wide_repair() -> (TestClient, Text) {
-  (crew, repair) = set_up_kloof_leak()
-  _ = report_valve(crew, "v2", :stuck_open)
-  expect is_conflict(turn(crew, "v2", :closed), "stuck")
-  close(crew, ["v1", "v3"])
-  expect digging(crew, repair) == "safe []"
-
-  expect report_valve(crew, "v2", :working).json_at("also_close") == `["v2"]`
-  expect crew.get(repair).json_at("closing_list") == `["v1","v2","v3"]`
-  expect digging(crew, repair) == `unsafe ["v2"]`
-  (crew, repair)
-}
-
 test "a repair narrows once its mended valve is closed, and water is back once the other is open" {
   with_server(() => {
     (crew, repair) = set_up_wide_repair()
     narrowed = turn(crew, "v2", :closed)
-    expect crew.get(repair).json_at("closing_list") == `["v1","v2"]`
+    expect show_repair(crew, repair).json_at("closing_list") == `["v1","v2"]`
     expect digging(crew, repair) == "safe []" and narrowed.json_at("outage.to_open") == `["v3"]`
     expect narrowed.json_at("outage.affected.tanker_sites") == `["clinic"]`
-    expect crew.get(repair).json_at("affected.tanker_sites") == `["clinic"]`
+    expect show_repair(crew, repair).json_at("affected.tanker_sites") == `["clinic"]`
 
     expect turn(crew, "v3", :open).json_at("outage.affected.tanker_sites") == "[]"
-    expect crew.get(repair).json_at("affected.tanker_sites") == "[]"
+    expect show_repair(crew, repair).json_at("affected.tanker_sites") == "[]"
     expect digging(crew, repair) == "safe []"
   })
 }
@@ -944,11 +879,11 @@ test "a valve that one repair lets go of stays closed for another" {
   with_server(() => {
     (crew, first) = set_up_wide_repair()
     second = start_repair(crew, "mill")
-    expect crew.get(second).json_at("closing_list") == `["v2","v3"]`
+    expect show_repair(crew, second).json_at("closing_list") == `["v2","v3"]`
     expect digging(crew, second) == `unsafe ["v2"]`
 
     expect turn(crew, "v2", :closed).json_at("outage.to_open") == "[]"
-    expect crew.get(first).json_at("closing_list") == `["v1","v2"]`
+    expect show_repair(crew, first).json_at("closing_list") == `["v1","v2"]`
     expect digging(crew, first) == "safe []" and digging(crew, second) == "safe []"
     expect is_conflict(turn(crew, "v3", :open), "in_use")
   })
@@ -958,7 +893,7 @@ test "a repair narrows when the last of its nearest valves sticks closed" {
   with_server(() => {
     (crew, repair) = set_up_wide_repair()
     expect report_valve(crew, "v2", :stuck_closed).json_at("outage.to_open") == `["v3"]`
-    expect crew.get(repair).json_at("closing_list") == `["v1","v2"]`
+    expect show_repair(crew, repair).json_at("closing_list") == `["v1","v2"]`
   })
 }
 
@@ -975,7 +910,7 @@ test "a replacement can narrow a repair, and sends nobody to a moved valve that 
     ring.valves[0].at = "d"
     reply = admin().put("/networks/town", json.encode(ring))
     expect reply.json_at("also_close") == "[]" and reply.json_at("unsafe") == "[]"
-    expect crew.get(repair).json_at("closing_list") == `["da-a","trunk-dam"]`
+    expect show_repair(crew, repair).json_at("closing_list") == `["da-a","trunk-dam"]`
   })
 }
 
@@ -984,7 +919,7 @@ test "a repair that can't be isolated never narrows" {
     (crew, repair) = set_up_wide_repair()
     _ = report_valve(crew, "v1", :stuck_open)
     expect turn(crew, "v2", :closed).json_at("outage.to_open") == "[]"
-    expect crew.get(repair).json_at("keep_closed") == `["v2","v3"]`
+    expect show_repair(crew, repair).json_at("keep_closed") == `["v2","v3"]`
   })
 }
 
@@ -1003,7 +938,7 @@ test "a repair lets go of all its valves if its main is cut off from the rest" {
     for at in [3, 4] { ring.valves[at].main = "relaid" }
 
     expect admin().put("/networks/town", json.encode(ring)).json_at("unsafe") == "[]"
-    expect crew.get(repair).json_at("closing_list") == "[]"
+    expect show_repair(crew, repair).json_at("closing_list") == "[]"
   })
 }
 
@@ -1012,7 +947,7 @@ test "a repair narrows when two crews close its nearest valves at once" {
     (crew, repair) = set_up_kloof_leak()
     _ = (report_valve(crew, "v2", :stuck_open), report_valve(crew, "v2", :working))
     _ = simulate(only: [], () => tasks.map_index(2, i => turn(crew, "v{i + 1}", :closed).status()))
-    expect crew.get(repair).json_at("closing_list") == `["v1","v2"]`
+    expect show_repair(crew, repair).json_at("closing_list") == `["v1","v2"]`
     expect digging(crew, repair) == "safe []"
   })
 }
@@ -1061,7 +996,7 @@ test "a crew takes back a slip on a valve that a repair holds, and only once" {
     undone = undo(crew, "v2")
     expect undone.status() == 200 and undone.text_at("valve.position") == "open"
     expect undone.json_at("valve.keep_closed") == "true"
-    expect crew.get(repair).json_at("closing_list") == `["v1","v2"]`
+    expect show_repair(crew, repair).json_at("closing_list") == `["v1","v2"]`
     expect digging(crew, repair) == `unsafe ["v2"]`
 
     expect is_conflict(undo(crew, "v2"), "nothing_to_undo")
@@ -1074,7 +1009,7 @@ test "the outage no longer names those whom a slip seemed to cut off" {
   with_server(() => {
     crew = set_up_town(sample.gardens())
     close(crew, ["v1", "v3"])
-    expect crew.get("/networks/town/outage").json_at("affected")
+    expect show_outage(crew).json_at("affected")
       == `{"household_count":1,"households":["12-kloof"],"tanker_sites":["clinic"]}`
 
     undone = undo(crew, "v3")
@@ -1090,13 +1025,13 @@ test "a valve whose opening is taken back is to be opened again" {
   with_server(() => {
     (crew, repair) = set_up_kloof_leak()
     close(crew, ["v1", "v2"])
-    _ = crew.post("{repair}/finish", `{"main":"kloof"}`)
+    _ = finish(crew, repair, "kloof")
     expect turn(crew, "v2", :open).json_at("outage.affected")
       == `{"household_count":0,"households":[],"tanker_sites":[]}`
 
     undone = undo(crew, "v2")
     expect undone.text_at("valve.position") == "unknown"
-    expect crew.get(repair).json_at("to_open") == `["v1","v2"]`
+    expect show_repair(crew, repair).json_at("to_open") == `["v1","v2"]`
     expect undone.json_at("outage.to_open") == `["v1","v2"]`
     expect undone.json_at("outage.affected.households") == `["12-kloof"]`
 
@@ -1109,11 +1044,11 @@ test "a repair that a slip has narrowed doesn't get its other valves back" {
   with_server(() => {
     (crew, repair) = set_up_wide_repair()
     close(crew, ["v2"])
-    expect crew.get(repair).json_at("closing_list") == `["v1","v2"]`
+    expect show_repair(crew, repair).json_at("closing_list") == `["v1","v2"]`
 
     undone = undo(crew, "v2")
     expect undone.text_at("valve.position") == "open"
-    expect crew.get(repair).json_at("closing_list") == `["v1","v2"]`
+    expect show_repair(crew, repair).json_at("closing_list") == `["v1","v2"]`
     expect digging(crew, repair) == `unsafe ["v2"]` and undone.json_at("outage.to_open") == `["v3"]`
   })
 }
@@ -1126,12 +1061,12 @@ test "a repair doesn't narrow on an undo, but once a crew closes the last of its
     repair = start_repair(crew, "kloof")
     _ = (report_valve(crew, "v2", :stuck_open), report_valve(crew, "v2", :working))
     close(crew, ["v2"])
-    expect crew.get(repair).json_at("closing_list") == `["v1","v2","v3"]`
+    expect show_repair(crew, repair).json_at("closing_list") == `["v1","v2","v3"]`
 
     expect undo(crew, "v1").text_at("valve.position") == "unknown"
-    expect crew.get(repair).json_at("closing_list") == `["v1","v2","v3"]`
+    expect show_repair(crew, repair).json_at("closing_list") == `["v1","v2","v3"]`
     close(crew, ["v1"])
-    expect crew.get(repair).json_at("closing_list") == `["v1","v2"]`
+    expect show_repair(crew, repair).json_at("closing_list") == `["v1","v2"]`
   })
 }
 
@@ -1364,7 +1299,7 @@ test "the retry of a refused position is refused again, also after a restart" {
 
     too_soon = crew.with_header("idempotency-key", "third")
     expect is_conflict(turn(too_soon, "v1", :open), "in_use")
-    expect crew.post("{repair}/finish", `{"main":"kloof"}`).status() == 200
+    expect finish(crew, repair, "kloof").status() == 200
     expect is_conflict(turn(too_soon, "v1", :open), "in_use")
     expect positions(crew) == "closed closed open"
   })
@@ -1378,7 +1313,7 @@ test "the retry of a refused undo doesn't take back a later position" {
 
     close(crew, ["v1", "v3"])
     expect is_conflict(undo(retrying, "v3"), "nothing_to_undo")
-    expect crew.get("/networks/town/outage").json_at("affected")
+    expect show_outage(crew).json_at("affected")
       == `{"household_count":1,"households":["12-kloof"],"tanker_sites":["clinic"]}`
 
     undone = undo(crew.with_header("idempotency-key", "second"), "v3")
@@ -1460,7 +1395,7 @@ test "a request that an older build carried out can still be retried" {
       expect again.status() == 200 and again.text_at("valve.position") == "open"
 
       finisher = admin().with_header("idempotency-key", "f")
-      expect finisher.post("/networks/town/repairs/1/finish", "").status() == 200
+      expect finish_with(finisher, 1, "").status() == 200
     },
   )
 }
@@ -1473,7 +1408,7 @@ test "the retry of any other refused write is tried afresh" {
     expect is_conflict(engineer.put("/networks/town", split_gardens()), "in_use")
     expect turn(closer, "v4", :closed).status() == 404
 
-    _ = crew.post("{repair}/finish", `{"main":"kloof"}`)
+    _ = finish(crew, repair, "kloof")
     expect engineer.put("/networks/town", split_gardens()).status() == 200
     expect turn(closer, "v4", :closed).text_at("valve.position") == "closed"
   })
@@ -1564,15 +1499,15 @@ test "the server doesn't start on a network that was broken before the rule" {
 test "work on one network leaves another alone, though their ids are the same" {
   with_server(() => {
     crew = set_up_town()
-    id = report_leak(crew, "ab").int_at("id")
-    before = crew.get("/networks/town/outage").body
+    id = start_repair(crew, "ab")
+    before = show_outage(crew).body
 
     expect admin().put("/networks/other", json.encode(sample.ring())).status() == 201
     expect crew.put("/networks/other/valves/ab-b", `{"condition":"stuck_open"}`).status() == 200
     expect crew.put("/networks/other/valves/da-a/position", `{"position":"closed"}`).status() == 200
     leak = crew.post("/networks/other/repairs", `{"main":"ab"}`)
     expect crew.post("/networks/other/repairs/{id}/finish", `{"main":"ab"}`).status() == 404
-    expect crew.get("/networks/town/outage").body == before
+    expect show_outage(crew).body == before
     expect crew.get("/networks/town/valves/ab-b").text_at("condition") == "working"
 
     done = crew.post("/networks/other/repairs/{leak.int_at("id")}/finish", `{"main":"ab"}`)
@@ -1598,7 +1533,7 @@ fn set_up_roles(name: Str) -> Customer {
   ring.reservoirs.push("spare")
   _ = engineer.put("/networks/town", json.encode(ring))
 
-  id = report_leak(crew, "ab").int_at("id")
+  id = start_repair(crew, "ab")
   _ = (report_leak(crew, "spur"), report_valve(crew, "ab-b", :stuck_open), finish(crew, id, "ab"))
   close(crew, ["spur-c", "cd-c"])
   expect undo(crew, "cd-c").status() == 200
