@@ -4,10 +4,9 @@ import json
 import server/scenarios { Reply, TestClient, as_user }
 import ./access { Role }
 import ./layout { Layout }
+import ./main { admin_token }
 import ./operations { Condition, Position }
 import ./sample
-
-pub const admin_token: Str = "the admin's token for tests"
 
 pub fn with_token(name: Str, token: Str) -> TestClient {
   as_user(name).with_header("authorization", "Bearer {token}")
