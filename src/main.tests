@@ -23,6 +23,11 @@ with main
 
 pub fn with_server(scene: fn()) { test_db.run(main, database.Migrations.steps, scene) }
 
+// The database starts with just these migrations and rows, and the server runs the rest.
+pub fn with_old_database(migrations: [db.Step], inserts: [Sql], autostart: Bool, scene: fn()) {
+  test_db.run(main, migrations, autostart, inserts: inserts, scene)
+}
+
 test "only an admin hands out tokens, and a new token ends the last one" {
   with_server(() => {
     ann = add_user("ann", :engineer)
@@ -579,59 +584,6 @@ test "a closed valve that moves becomes unknown, even if it's stuck, and an open
   })
 }
 
-// Two copies of the gardens, for tests of what an older build saved.
-const old_gardens: List<Sql> = [
-  "insert into network (name) values ('town'), ('other')",
-  """
-    insert into node select id, node, node = 'molteno'
-    from network, unnest(array['molteno', 'a', 'b']) node
-    """,
-  """
-    insert into main select id, mains.* from network,
-      (values ('kloof', 'molteno', 'a'), ('orange', 'molteno', 'b'), ('mill', 'a', 'b')) mains
-    """,
-  """
-    insert into valve select id, valves.* from network,
-      (values ('v1', 'kloof', 'molteno'), ('v2', 'kloof', 'a'), ('v3', 'mill', 'b')) valves
-    """,
-  """
-    insert into customer values
-      (1, '12-kloof', 'household', array['kloof']), (1, 'clinic', 'priority_site', array['mill'])
-    """,
-]
-
-// Starts the server on those, as they were saved before valves had positions.
-// In "town", kloof is being repaired and v3 is stuck closed. In "other", the repair has finished.
-fn with_old_gardens(scene: fn()) {
-  test_db.run(
-    main,
-    database.Migrations.steps[..20],
-    inserts: old_gardens + [
-      "update valve set condition = 'stuck_closed' where network_id = 1 and id = 'v3'",
-      """
-        insert into repair (network_id, main, status, valves, finished_at) values
-          (1, 'kloof', 'enclosed', array['v1', 'v2'], null),
-          (2, 'kloof', 'finished', array['v1', 'v2'], now())
-        """,
-    ],
-    scene,
-  )
-}
-
-test "in old data, a repair's valves are unknown, and one that's stuck closed is closed" {
-  with_old_gardens(() => {
-    expect positions(admin()) == "unknown unknown closed"
-    expect positions(admin(), "other") == "open open open"
-
-    expect digging(admin(), 1) == `unsafe ["v1","v2"]`
-
-    shown = show_outage(admin())
-    expect shown.json_at("closed_valves") == `["v1","v2","v3"]` and shown.json_at("to_open") == "[]"
-    expect shown.json_at("affected")
-      == `{"household_count":1,"households":["12-kloof"],"tanker_sites":["clinic"]}`
-  })
-}
-
 // ## Digging
 
 test "a repair is safe to dig once its last valve is closed" {
@@ -1011,19 +963,6 @@ test "an undo of a slip that changed nothing doesn't close a valve, though no re
   })
 }
 
-test "an opening that an older build saved is taken back to unknown" {
-  test_db.run(
-    main,
-    database.Migrations.steps[..26],
-    inserts: old_gardens + ["update valve set undo_to = 'closed' where id = 'v3'"],
-    () => {
-      undone = undo(admin(), "v3")
-      expect undone.text_at("valve.position") == "unknown"
-      expect undone.json_at("outage.to_open") == `["v3"]`
-    },
-  )
-}
-
 test "a late retry of an undo doesn't take back a later position" {
   with_server(() => {
     crew = set_up_town(sample.gardens())
@@ -1164,27 +1103,6 @@ test "when two crews take back a position at once, just one of them does" {
   })
 }
 
-test "a position that was sent before the upgrade can't be taken back" {
-  test_db.run(
-    main,
-    database.Migrations.steps[..25],
-    inserts: old_gardens + ["update valve set position = 'closed' where id = 'v3'"],
-    () => {
-      expect is_conflict(undo(admin(), "v3"), "nothing_to_undo")
-      expect positions(admin()) == "open open closed"
-      expect turn(admin(), "v3", :open).status() == 200
-      expect undo(admin(), "v3").text_at("valve.position") == "unknown"
-    },
-  )
-}
-
-test "a valve that was unknown before a slip is unknown again" {
-  with_old_gardens(() => {
-    close(admin(), ["v1"])
-    expect undo(admin(), "v1").text_at("valve.position") == "unknown"
-  })
-}
-
 // ## Retrying a refusal
 
 test "the retry of a refused position is refused again, also after a restart" {
@@ -1265,49 +1183,6 @@ test "a position and its retry get one answer, though the valve is mended at the
   })
 }
 
-// What the last build that kept no refusals saved for the admin, apart from when the keys expire.
-// The key "k" closed v3, and "f" finished repair 1, with no body.
-const old_keys: List<Sql> = [
-  """
-    insert into acted_once (who, status, rank, until_ms, key, sum, response)
-    values ('1', 200, 3, 1e15,
-      chr(10) || chr(10) || '5cc9ea7d9d58c026ab3ccd865299e3dba4aebecd44a5e2844426fe9b1281464e',
-      decode('215dab7397974b9c052308d7e0fcd6599a615cd21541d8c23ac80af4872a9fab', 'hex'),
-      decode('6b657074315ad6066a9d9779aa59c7055bf26d6bed598e45f76f0080f27bf788'
-        || '56cb8dedd720ab50b3dc74af38544324ab124b5c6a1230cff534fd0560a0f48e'
-        || '2825e329ddc755d7cb7a46dc8e4a0315a029029fad7a307692e8f1', 'hex'))
-    """,
-  """
-    insert into acted_once (who, status, rank, until_ms, key, sum, response)
-    values ('1', 200, 3, 1e15,
-      chr(10) || chr(10) || 'e291174bd499e64c08932201618a62480d39e52f6e5fe7f19196e4a14ceb9d95',
-      decode('c10b3792980c489e8ad3b51ce3ae84586747d3e0f929e2f986de97b0c7628c77', 'hex'),
-      decode('6b65707431516fceb4e399783ad983e35a447afae242028bf371dca9ac13d00d'
-        || '977b32a539234b3528375bebff822d46be0354a98843d2b780307af565a57e02'
-        || '45924be62e46e25175affe58442e3248abcfb026ea', 'hex'))
-    """,
-]
-
-test "a request that an older build carried out can still be retried" {
-  test_db.run(
-    main,
-    database.Migrations.steps[..26],
-    inserts: old_gardens + old_keys + [
-      """
-        insert into repair (network_id, main, status, valves, finished_at)
-        values (1, 'kloof', 'finished', array['v1', 'v2'], now())
-        """,
-    ],
-    () => {
-      again = turn(admin().with_header("idempotency-key", "k"), "v3", :closed)
-      expect again.status() == 200 and again.text_at("valve.position") == "open"
-
-      finisher = admin().with_header("idempotency-key", "f")
-      expect finish_with(finisher, 1, "").status() == 200
-    },
-  )
-}
-
 test "the retry of any other refused write is tried afresh" {
   with_server(() => {
     (crew, repair) = set_up_kloof_leak()
@@ -1319,42 +1194,6 @@ test "the retry of any other refused write is tried afresh" {
     _ = finish(crew, repair, "kloof")
     expect engineer.put("/networks/town", split_gardens()).status() == 200
     expect turn(closer, "v4", :closed).text_at("valve.position") == "closed"
-  })
-}
-
-// ## Keeping a saved network whole
-
-// Starts the server on a network from before the rule. Its one main runs from dam to a.
-fn with_old_network(nodes: Sql, scene: fn()) {
-  test_db.run(
-    main,
-    database.Migrations.steps[..15],
-    autostart: false,
-    inserts: [
-      "insert into network (name) values ('town')",
-      "insert into main values (1, 'trunk', 'dam', 'a')",
-      "insert into valve values (1, 'v1', 'trunk', 'dam')",
-      nodes,
-    ],
-    scene,
-  )
-}
-
-test "a whole network from before the rule still opens" {
-  with_old_network("insert into node values (1, 'dam', true), (1, 'a', false)", () => {
-    start([])
-    expect becomes_true(10s, () => anonymous().get("/healthz").end is :status(200))
-    expect report_leak(admin(), "trunk").json_at("closing_list") == `["v1"]`
-  })
-}
-
-test "the server doesn't start on a network that was broken before the rule" {
-  with_old_network("insert into node values (1, 'a', false)", () => {
-    since = checkpoint()
-    start([])
-    expect becomes_true(10s, () => not since.exit_codes().is_empty())
-    expect since.exit_codes() == [2]
-    expect since.was_logged("check_saved_networks was rejected with 23503")
   })
 }
 
