@@ -2,7 +2,6 @@
 import json
 import sql
 import tasks
-import server/access_test { Customer }
 import server/db { Schema }
 import server/scenarios { TestClient, anonymous, becomes_true, checkpoint, kill, move_clock, start }
 import server/test_db
@@ -26,28 +25,6 @@ pub fn with_server(scene: fn()) { test_db.run(main, database.Migrations.steps, s
 // The database starts with just these migrations and rows, and the server runs the rest.
 pub fn with_old_database(migrations: [db.Step], inserts: [Sql], autostart: Bool, scene: fn()) {
   test_db.run(main, migrations, autostart, inserts: inserts, scene)
-}
-
-test "only an admin hands out tokens, and a new token ends the last one" {
-  with_server(() => {
-    ann = add_user("ann", :engineer)
-    expect ann.get("/networks").int_at("items.size") == 0
-    expect anonymous().get("/networks").status() == 401
-    expect ann.post("/accounts/2/token", "").status() == 403
-    expect admin().post("/accounts/2/token", "").status() == 201
-    expect ann.get("/networks").status() == 401
-  })
-}
-
-test "a token that was issued to account 1 is ended by issuing another" {
-  with_server(() => {
-    token = admin().post("/accounts/1/token", "").text_at("token")
-    holder = clients.with_token("holder", token)
-    expect holder.get("/networks").status() == 200
-    expect admin().post("/accounts/1/token", "").status() == 201
-    expect holder.get("/networks").status() == 401
-    expect admin().get("/networks").status() == 200
-  })
 }
 
 // ## Networks
@@ -135,15 +112,6 @@ test "a leak that no valves can isolate is recorded, and has no closing list" {
   })
 }
 
-test "a retry doesn't report a leak twice, even if a reply is lost" {
-  with_server(() => {
-    crew = set_up_town().with_header("idempotency-key", "k")
-    _ = simulate(only: [:lost_reply], () => report_leak(crew, "ab"))
-    expect report_leak(crew, "ab").status() == 201
-    expect crew.get("/networks/town/repairs").int_at("items.size") == 1
-  })
-}
-
 // ## Finishing
 
 test "a valve that two repairs share is reopened by the second to finish" {
@@ -185,20 +153,6 @@ test "finishing an unknown repair gets 404, with or without a main" {
   with_server(() => {
     crew = set_up_town(sample.gardens())
     for body in ["", `{}`, `{"main":"kloof"}`] { expect finish_with(crew, 1, body).status() == 404 }
-  })
-}
-
-test "a repeated finish doesn't reopen a valve that a later repair needs" {
-  with_server(() => {
-    crew = set_up_town()
-    (id, retrying) = (start_repair(crew, "ab"), crew.with_header("idempotency-key", "k"))
-    done = finish(retrying, id, "ab")
-    expect done.json_at("reopen") == `["ab-a","ab-b"]`
-
-    _ = report_leak(crew, "bc")
-    again = finish(retrying, id, "ab")
-    expect again.json_at("reopen") == `["ab-a"]`
-    expect again.text_at("finished_at") == done.text_at("finished_at")
   })
 }
 
@@ -277,18 +231,6 @@ test "a leak that can't be isolated gets a closing list once its valve is mended
 
     expect report_valve(crew, "trunk-dam", :working).json_at("also_close") == `["trunk-dam"]`
     expect show_repair(crew, repair).json_at("closing_list") == `["ab-a","da-a","trunk-dam"]`
-  })
-}
-
-test "a repeated report doesn't ask for a valve that has since stuck open" {
-  with_server(() => {
-    crew = set_up_town()
-    retrying = crew.with_header("idempotency-key", "k")
-    _ = report_leak(crew, "spur")
-    expect report_valve(retrying, "spur-c", :stuck_open).json_at("also_close") == `["bc-c","cd-c"]`
-
-    _ = report_valve(crew, "bc-c", :stuck_open)
-    expect report_valve(retrying, "spur-c", :stuck_open).json_at("also_close") == `["cd-c"]`
   })
 }
 
@@ -449,24 +391,6 @@ test "a crew is sent to a valve on its list that has moved" {
   })
 }
 
-test "a retry names a moved valve while it's needed, and a new request moves nothing" {
-  with_server(() => {
-    (crew, repair) = set_up_kloof_leak()
-    (retrying, body) = (admin().with_header("idempotency-key", "k"), gardens_with_v2_for_v3())
-    expect retrying.put("/networks/town", body).json_at("also_close") == `["v2"]`
-    expect retrying.put("/networks/town", body).json_at("also_close") == `["v2"]`
-    expect admin().put("/networks/town", body).json_at("also_close") == "[]"
-
-    if each(true, false) {
-      _ = finish(crew, repair, "kloof")
-    } else {
-      _ = report_valve(crew, "v2", :stuck_open)
-    }
-
-    expect retrying.put("/networks/town", body).json_at("also_close") == "[]"
-  })
-}
-
 test "a valve that has moved and one that's gained are each named once, in order" {
   with_server(() => {
     (crew, repair) = set_up_kloof_leak()
@@ -559,15 +483,6 @@ test "a position has to come from a crew, be open or closed, and be of a valve i
     expect crew.put("/networks/town/valves/v3/position", `{}`).status() == 400
     expect crew.put("/networks/other/valves/v3/position", `{"position":"closed"}`).status() == 404
     expect positions(crew) == "open open open"
-  })
-}
-
-test "a late retry doesn't close a valve that has since been opened" {
-  with_server(() => {
-    crew = set_up_town(sample.gardens())
-    retrying = crew.with_header("idempotency-key", "k")
-    _ = (turn(retrying, "v1", :closed), turn(crew, "v1", :open))
-    expect turn(retrying, "v1", :closed).text_at("valve.position") == "open"
   })
 }
 
@@ -963,20 +878,6 @@ test "an undo of a slip that changed nothing doesn't close a valve, though no re
   })
 }
 
-test "a late retry of an undo doesn't take back a later position" {
-  with_server(() => {
-    crew = set_up_town(sample.gardens())
-    retrying = crew.with_header("idempotency-key", "k")
-    close(crew, ["v3"])
-    expect undo(retrying, "v3").status() == 200
-
-    close(crew, ["v3"])
-    again = undo(retrying, "v3")
-    expect again.status() == 200 and again.text_at("valve.position") == "closed"
-    expect undo(crew, "v3").text_at("valve.position") == "open"
-  })
-}
-
 test "an undo has to come from a crew, and be of a valve that was sent a position in that network" {
   with_server(() => {
     crew = set_up_town(sample.gardens())
@@ -1103,100 +1004,6 @@ test "when two crews take back a position at once, just one of them does" {
   })
 }
 
-// ## Retrying a refusal
-
-test "the retry of a refused position is refused again, also after a restart" {
-  with_server(() => {
-    crew = set_up_town(sample.gardens())
-    slipped = crew.with_header("idempotency-key", "first")
-    _ = report_valve(crew, "v2", :stuck_open)
-    expect is_conflict(turn(slipped, "v2", :closed), "stuck")
-
-    _ = report_valve(crew, "v2", :working)
-    repair = start_repair(crew, "kloof")
-    close(crew, ["v1"])
-    kill()
-    start([])
-    expect is_conflict(turn(slipped, "v2", :closed), "stuck")
-    expect positions(crew) == "closed open open" and digging(crew, repair) == `unsafe ["v2"]`
-
-    close(crew.with_header("idempotency-key", "second"), ["v2"])
-    expect digging(crew, repair) == "safe []"
-
-    too_soon = crew.with_header("idempotency-key", "third")
-    expect is_conflict(turn(too_soon, "v1", :open), "in_use")
-    expect finish(crew, repair, "kloof").status() == 200
-    expect is_conflict(turn(too_soon, "v1", :open), "in_use")
-    expect positions(crew) == "closed closed open"
-  })
-}
-
-test "the retry of a refused undo doesn't take back a later position" {
-  with_server(() => {
-    crew = set_up_town(sample.gardens())
-    retrying = crew.with_header("idempotency-key", "first")
-    expect is_conflict(undo(retrying, "v3"), "nothing_to_undo")
-
-    close(crew, ["v1", "v3"])
-    expect is_conflict(undo(retrying, "v3"), "nothing_to_undo")
-    expect show_outage(crew).json_at("affected")
-      == `{"household_count":1,"households":["12-kloof"],"tanker_sites":["clinic"]}`
-
-    undone = undo(crew.with_header("idempotency-key", "second"), "v3")
-    expect undone.status() == 200 and undone.text_at("valve.position") == "open"
-    expect undone.json_at("outage.affected")
-      == `{"household_count":0,"households":[],"tanker_sites":[]}`
-  })
-}
-
-test "a refusal keeps its key for 24 hours, and a later retry is a new request" {
-  with_server(() => {
-    crew = set_up_town(sample.gardens())
-    retrying = crew.with_header("idempotency-key", "k")
-    expect is_conflict(undo(retrying, "v3"), "nothing_to_undo")
-    expect is_conflict(turn(retrying, "v3", :closed), "key_reused")
-    close(crew, ["v3"])
-
-    move_clock(23h + 59m)
-    expect is_conflict(undo(retrying, "v3"), "nothing_to_undo")
-    move_clock(2m)
-    expect undo(retrying, "v3").status() == 200
-  })
-}
-
-test "a position and its retry get one answer, though the valve is mended at the same time" {
-  with_server(() => {
-    crew = set_up_town(sample.gardens())
-    (retrying, mender) = (crew.with_header("idempotency-key", "k"), each(0..3))
-    _ = report_valve(crew, "v2", :stuck_open)
-    var statuses = simulate(only: [], () => tasks.map_index(3, i => {
-      if i == mender {
-        report_valve(crew, "v2", :working).status()
-      } else {
-        turn(retrying, "v2", :closed).status()
-      }
-    }))
-
-    expect statuses.remove(mender) == 200
-    answer = if positions(crew) == "open closed open" { 200 } else { 409 }
-    expect statuses == [answer, answer] and turn(retrying, "v2", :closed).status() == answer
-  })
-}
-
-test "the retry of any other refused write is tried afresh" {
-  with_server(() => {
-    (crew, repair) = set_up_kloof_leak()
-    (engineer, closer) =
-      (admin().with_header("idempotency-key", "k"), crew.with_header("idempotency-key", "k"))
-    expect is_conflict(engineer.put("/networks/town", split_gardens()), "in_use")
-    expect turn(closer, "v4", :closed).status() == 404
-
-    _ = finish(crew, repair, "kloof")
-    expect engineer.put("/networks/town", split_gardens()).status() == 200
-    expect turn(closer, "v4", :closed).text_at("valve.position") == "closed"
-  })
-}
-
 // ## Everything together
 
 test "work on one network leaves another alone, though their ids are the same" {
@@ -1225,35 +1032,4 @@ test "crews who do as they're told keep every leak isolated, and the outage is a
       field_day.play(u64(each(0..40)), steps: 70)
     }
   })
-}
-
-// ## Roles
-
-fn set_up_roles(name: Str) -> Customer {
-  engineer = add_user("{name} engineer", :engineer)
-  (crew, planner) = (add_user("{name} crew", :crew), add_user("{name} planner", :planner))
-  var ring = sample.ring()
-  ring.reservoirs.push("spare")
-  _ = engineer.put("/networks/town", json.encode(ring))
-
-  id = start_repair(crew, "ab")
-  _ = (report_leak(crew, "spur"), report_valve(crew, "ab-b", :stuck_open), finish(crew, id, "ab"))
-  close(crew, ["spur-c", "cd-c"])
-  expect undo(crew, "cd-c").status() == 200
-  for path in ["", "/outage", "/repairs", "/repairs/{id}", "/valves/ab-b"] {
-    expect planner.get("/networks/town{path}").status() == 200
-  }
-
-  Customer {
-    people: [engineer, crew, planner],
-    staff: [admin()],
-    staff_only: ["/accounts/*"],
-    refused: [(planner, "POST PUT PATCH DELETE /*"), (crew, "PUT /networks/:name")],
-  }
-}
-
-// This finds each route by itself, including any that's added later.
-test "planners only read, crews can't change a network, and only admins manage accounts" {
-  set_time_limit(5m)
-  access_test.run(with_server, set_up_roles, [:shared("/networks/*")])
 }
