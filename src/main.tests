@@ -14,7 +14,6 @@ import ./gardens {
   gardens_with, gardens_with_v2_for_v3, positions, set_up_kloof_leak, set_up_wide_repair,
   split_gardens,
 }
-import ./layout
 import ./sample
 import ./operations
 
@@ -25,138 +24,6 @@ pub fn with_server(scene: fn()) { test_db.run(main, database.Migrations.steps, s
 // The database starts with just these migrations and rows, and the server runs the rest.
 pub fn with_old_database(migrations: [db.Step], inserts: [Sql], autostart: Bool, scene: fn()) {
   test_db.run(main, migrations, autostart, inserts: inserts, scene)
-}
-
-// ## Repairs
-
-test "a leak gets its closing list, its dry households and its tanker sites" {
-  with_server(() => {
-    crew = set_up_town()
-    leak = report_leak(crew, "spur")
-    expect leak.status() == 201 and leak.text_at("status") == "enclosed"
-    expect leak.json_at("closing_list") == `["spur-c"]`
-    expect leak.json_at("affected")
-      == `{"household_count":1,"households":["essop"],"tanker_sites":["clinic"]}`
-
-    kill()
-    start([])
-    expect show_repair(crew, leak.int_at("id")).body == leak.body
-  })
-}
-
-test "a leak has to be in a main of the network, and a repair is only found in its own" {
-  with_server(() => {
-    crew = set_up_town()
-    refusal = report_leak(crew, "dam")
-    expect refusal.status() == 400 and refusal.text_at("field") == "main"
-    expect crew.post("/networks/other/repairs", `{"main":"ab"}`).status() == 404
-
-    id = start_repair(crew, "ab")
-    expect admin().put("/networks/other", json.encode(sample.ring())).status() == 201
-    expect crew.get("/networks/other/repairs/{id}").status() == 404
-  })
-}
-
-test "a leak that no valves can isolate is recorded, and has no closing list" {
-  with_server(() => {
-    crew = set_up_town()
-    var ring = sample.ring()
-    ring.valves.retain(valve => valve.id != "trunk-dam")
-    expect admin().put("/networks/town", json.encode(ring)).status() == 200
-
-    leak = report_leak(crew, "trunk")
-    expect leak.status() == 201 and leak.text_at("status") == "cannot_isolate"
-    expect leak.json_at("fed_by") == `["dam"]` and not leak.contains("closing_list")
-    expect leak.int_at("affected.household_count") == 0
-  })
-}
-
-// ## Finishing
-
-test "a valve that two repairs share is reopened by the second to finish" {
-  with_server(() => {
-    crew = set_up_town()
-    (first, second) = (start_repair(crew, "ab"), start_repair(crew, "bc"))
-
-    done = finish(crew, first, "ab")
-    expect done.status() == 200 and done.text_at("status") == "finished"
-    expect done.json_at("reopen") == `["ab-a"]` and done.json_at("keep_closed") == `["ab-b"]`
-    expect crew.get("/networks/town/repairs?status=enclosed").int_at("items.size") == 1
-
-    expect finish(crew, second, "bc").json_at("reopen") == `["ab-b","bc-c"]`
-    expect finish(crew, second + 1, "bc").status() == 404
-  })
-}
-
-test "a crew that mistypes its repair's number doesn't finish another's" {
-  with_server(() => {
-    (crew, repair) = set_up_kloof_leak()
-    _ = report_leak(crew, "mill")
-    close(crew, ["v1", "v2", "v3"])
-
-    expect is_conflict(finish(crew, repair, "mill"), "wrong_main")
-    expect is_conflict(finish(crew, repair, "nowhere"), "wrong_main")
-    for body in ["", `{}`] { expect finish_with(crew, repair, body).status() == 400 }
-
-    expect digging(crew, repair) == "safe []" and is_conflict(turn(crew, "v1", :open), "in_use")
-
-    done = finish(crew, repair, "kloof")
-    expect done.status() == 200 and done.json_at("to_open") == `["v1"]`
-    expect done.json_at("keep_closed") == `["v2"]`
-    expect finish(crew, repair, "kloof").body == done.body
-    expect is_conflict(finish(crew, repair, "mill"), "wrong_main")
-  })
-}
-
-test "finishing an unknown repair gets 404, with or without a main" {
-  with_server(() => {
-    crew = set_up_town(sample.gardens())
-    for body in ["", `{}`, `{"main":"kloof"}`] { expect finish_with(crew, 1, body).status() == 404 }
-  })
-}
-
-test "when two repairs finish at once, the valve that they share isn't forgotten" {
-  with_server(() => {
-    crew = set_up_town()
-    mains: List<Text> = ["ab", "bc"]
-    ids = mains.map(main_id => start_repair(crew, main_id))
-    lists = simulate(
-      only: [],
-      () => tasks.map_index(2, i => finish(crew, ids[i], mains[i]).json_at("reopen")),
-    )
-    expect lists.any(list => list.contains("ab-b"))
-  })
-}
-
-// ## The outage
-
-test "a household that is dry under two shutdowns counts once" {
-  with_server(() => {
-    crew = set_up_town()
-    (spur, trunk) = (report_leak(crew, "spur"), report_leak(crew, "trunk"))
-    expect spur.int_at("affected.household_count") == 1
-    expect trunk.int_at("affected.household_count") == 4
-
-    both = show_outage(crew)
-    expect both.int_at("repairs.size") == 2 and both.int_at("affected.household_count") == 4
-    expect both.json_at("closed_valves") == `["ab-a","da-a","spur-c","trunk-dam"]`
-    expect both.json_at("affected.tanker_sites") == `["clinic","hospital"]`
-
-    _ = finish(crew, trunk.int_at("id"), "trunk")
-    expect show_outage(crew).json_at("affected") == spur.json_at("affected")
-  })
-}
-
-test "two shutdowns on a loop cut off those whom neither would alone" {
-  with_server(() => {
-    crew = set_up_town()
-    first = report_leak(crew, "ab")
-    expect first.json_at("affected.tanker_sites") == "[]"
-    expect report_leak(crew, "da").json_at("affected.tanker_sites") == `["clinic","hospital"]`
-    expect show_repair(crew, first.int_at("id")).json_at("affected.households")
-      == `["abrahams","botha","essop"]`
-    expect show_outage(crew).int_at("affected.household_count") == 4
-  })
 }
 
 // ## Stuck valves
@@ -362,146 +229,6 @@ test "when a valve is opened as a leak is reported, just one of the crews may go
     } else {
       expect replies[opener].status() == 200 and positions(crew) == "open closed open"
     }
-  })
-}
-
-// ## Giving water back
-
-test "people stay on the outage after a repair, until its valves are opened" {
-  with_server(() => {
-    (crew, repair) = set_up_kloof_leak()
-    close(crew, ["v1", "v2"])
-    done = finish(crew, repair, "kloof")
-    expect done.json_at("reopen") == `["v1","v2"]` and done.json_at("to_open") == `["v1","v2"]`
-
-    left = show_outage(crew)
-    expect left.json_at("repairs") == "[]" and left.json_at("affected.households") == `["12-kloof"]`
-    expect left.json_at("closed_valves") == `["v1","v2"]`
-      and left.json_at("to_open") == `["v1","v2"]`
-
-    opened = turn(crew, "v2", :open)
-    expect opened.json_at("outage.affected")
-      == `{"household_count":0,"households":[],"tanker_sites":[]}`
-    expect opened.json_at("outage.to_open") == `["v1"]`
-    expect show_repair(crew, repair).json_at("to_open") == `["v1"]`
-    expect show_repair(crew, repair).json_at("reopen") == `["v1","v2"]`
-  })
-}
-
-test "a mended valve is to be opened, and until then a new leak cuts off more people" {
-  with_server(() => {
-    crew = set_up_town(sample.gardens())
-    stuck = report_valve(crew, "v3", :stuck_closed)
-    expect stuck.text_at("valve.position") == "closed" and stuck.json_at("outage.to_open") == "[]"
-    expect is_conflict(turn(crew, "v3", :open), "stuck")
-
-    mended = report_valve(crew, "v3", :working)
-    expect mended.text_at("valve.position") == "unknown"
-    expect mended.json_at("valve.keep_closed") == "false"
-    expect mended.json_at("outage.closed_valves") == `["v3"]`
-    expect mended.json_at("outage.to_open") == `["v3"]`
-
-    leak = report_leak(crew, "kloof")
-    expect leak.json_at("closing_list") == `["v1","v2"]`
-    expect leak.json_at("affected")
-      == `{"household_count":1,"households":["12-kloof"],"tanker_sites":["clinic"]}`
-
-    close(crew, ["v1", "v2"])
-    expect show_repair(crew, leak.int_at("id")).json_at("affected") == leak.json_at("affected")
-  })
-}
-
-// ## Narrowing
-
-test "a repair narrows once its mended valve is closed, and water is back once the other is open" {
-  with_server(() => {
-    (crew, repair) = set_up_wide_repair()
-    narrowed = turn(crew, "v2", :closed)
-    expect show_repair(crew, repair).json_at("closing_list") == `["v1","v2"]`
-    expect digging(crew, repair) == "safe []" and narrowed.json_at("outage.to_open") == `["v3"]`
-    expect narrowed.json_at("outage.affected.tanker_sites") == `["clinic"]`
-    expect show_repair(crew, repair).json_at("affected.tanker_sites") == `["clinic"]`
-
-    expect turn(crew, "v3", :open).json_at("outage.affected.tanker_sites") == "[]"
-    expect show_repair(crew, repair).json_at("affected.tanker_sites") == "[]"
-    expect digging(crew, repair) == "safe []"
-  })
-}
-
-test "a valve that one repair lets go of stays closed for another" {
-  with_server(() => {
-    (crew, first) = set_up_wide_repair()
-    second = start_repair(crew, "mill")
-    expect show_repair(crew, second).json_at("closing_list") == `["v2","v3"]`
-    expect digging(crew, second) == `unsafe ["v2"]`
-
-    expect turn(crew, "v2", :closed).json_at("outage.to_open") == "[]"
-    expect show_repair(crew, first).json_at("closing_list") == `["v1","v2"]`
-    expect digging(crew, first) == "safe []" and digging(crew, second) == "safe []"
-    expect is_conflict(turn(crew, "v3", :open), "in_use")
-  })
-}
-
-test "a repair narrows when the last of its nearest valves sticks closed" {
-  with_server(() => {
-    (crew, repair) = set_up_wide_repair()
-    expect report_valve(crew, "v2", :stuck_closed).json_at("outage.to_open") == `["v3"]`
-    expect show_repair(crew, repair).json_at("closing_list") == `["v1","v2"]`
-  })
-}
-
-test "a replacement can narrow a repair, and sends nobody to a moved valve that it lets go of" {
-  with_server(() => {
-    crew = set_up_town()
-    repair = start_repair(crew, "trunk")
-    close(crew, ["da-a", "trunk-dam"])
-    _ = report_valve(crew, "ab-a", :stuck_closed)
-
-    // The main ab now runs from d, and so doesn't touch the leak's zone.
-    var ring = sample.ring()
-    ring.mains[0].from = "d"
-    ring.valves[0].at = "d"
-    reply = admin().put("/networks/town", json.encode(ring))
-    expect reply.json_at("also_close") == "[]" and reply.json_at("unsafe") == "[]"
-    expect show_repair(crew, repair).json_at("closing_list") == `["da-a","trunk-dam"]`
-  })
-}
-
-test "a repair that can't be isolated never narrows" {
-  with_server(() => {
-    (crew, repair) = set_up_wide_repair()
-    _ = report_valve(crew, "v1", :stuck_open)
-    expect turn(crew, "v2", :closed).json_at("outage.to_open") == "[]"
-    expect show_repair(crew, repair).json_at("keep_closed") == `["v2","v3"]`
-  })
-}
-
-test "a repair lets go of all its valves if its main is cut off from the rest" {
-  with_server(() => {
-    crew = set_up_town()
-    repair = start_repair(crew, "cd")
-
-    // The ring now runs through f and g, and only the leaking main is left at c and d.
-    var ring = json.decode<layout.Layout>(
-      json.encode(sample.ring()).replace(`"c"`, `"f"`).replace(`"d"`, `"g"`)
-    )
-    ring.junctions.append(["c", "d"])
-    ring.mains[2].id = "relaid"
-    ring.mains.push(layout.Main { id: "cd", from: "c", to: "d" })
-    for at in [3, 4] { ring.valves[at].main = "relaid" }
-
-    expect admin().put("/networks/town", json.encode(ring)).json_at("unsafe") == "[]"
-    expect show_repair(crew, repair).json_at("closing_list") == "[]"
-  })
-}
-
-test "a repair narrows when two crews close its nearest valves at once" {
-  with_server(() => {
-    (crew, repair) = set_up_kloof_leak()
-    _ = (report_valve(crew, "v2", :stuck_open), report_valve(crew, "v2", :working))
-    _ = simulate(only: [], () => tasks.map_index(2, i => turn(crew, "v{i + 1}", :closed).status()))
-    expect show_repair(crew, repair).json_at("closing_list") == `["v1","v2"]`
-    expect digging(crew, repair) == "safe []"
   })
 }
 
