@@ -34,6 +34,18 @@ test "a token that was issued to account 1 is ended by issuing another" {
   })
 }
 
+test "the retry of a request for a token issues another" {
+  with_server(() => {
+    id = admin().post("/accounts", `{"name":"ann","role":"planner"}`).int_at("id")
+    retrying = admin().with_header("idempotency-key", "k")
+    (first, second) =
+      (retrying.post("/accounts/{id}/token", ""), retrying.post("/accounts/{id}/token", ""))
+    expect first.status() == 201 and second.status() == 201
+    expect clients.with_token("first", first.text_at("token")).get("/networks").status() == 401
+    expect clients.with_token("second", second.text_at("token")).get("/networks").status() == 200
+  })
+}
+
 // ## Roles
 
 fn set_up_roles(name: Str) -> Customer {

@@ -2,7 +2,8 @@
 import json
 import tasks
 import /src/clients {
-  admin, close, digging, is_conflict, report_valve, set_up_town, show_repair, start_repair, turn,
+  admin, close, digging, finish, show_outage, is_conflict, report_valve, set_up_town, show_repair,
+  start_repair, turn,
 }
 import /src/gardens { set_up_kloof_leak, set_up_wide_repair }
 import /src/layout
@@ -100,5 +101,15 @@ test "a repair narrows when two crews close its nearest valves at once" {
     _ = simulate(only: [], () => tasks.map_index(2, i => turn(crew, "v{i + 1}", :closed).status()))
     expect show_repair(crew, repair).json_at("closing_list") == `["v1","v2"]`
     expect digging(crew, repair) == "safe []"
+  })
+}
+
+test "a valve that a repair let go of is left for the outage to have opened" {
+  with_server(() => {
+    (crew, repair) = set_up_wide_repair()
+    close(crew, ["v2"])
+    done = finish(crew, repair, "kloof")
+    expect done.json_at("reopen") == `["v1","v2"]` and done.json_at("to_open") == `["v1","v2"]`
+    expect show_outage(crew).json_at("to_open") == `["v1","v2","v3"]`
   })
 }

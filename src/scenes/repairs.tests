@@ -1,7 +1,7 @@
 // Reporting leaks, and finishing their repairs.
 import json
 import tasks
-import server/scenarios { kill, start }
+import server/scenarios { Reply, kill, start }
 import /src/clients {
   admin, close, digging, finish, finish_with, is_conflict, report_leak, set_up_town, show_repair,
   start_repair, turn,
@@ -53,6 +53,24 @@ test "a leak that no valves can isolate is recorded, and has no closing list" {
     expect leak.status() == 201 and leak.text_at("status") == "cannot_isolate"
     expect leak.json_at("fed_by") == `["dam"]` and not leak.contains("closing_list")
     expect leak.int_at("affected.household_count") == 0
+  })
+}
+
+fn listed_ids(page: Reply) -> List<Int> {
+  List.filled_by(page.int_at("items.size"), at => page.int_at("items.{at}.id"))
+}
+
+test "repairs are listed a page at a time, or by their status" {
+  with_server(() => {
+    crew = set_up_town(sample.gardens())
+    ids = ["kloof", "mill", "orange"].map(main_id => start_repair(crew, main_id))
+
+    first = crew.get("/networks/town/repairs?limit=2")
+    expect listed_ids(first) == [ids[0], ids[1]]
+    second = crew.get("/networks/town/repairs?limit=2&after={first.text_at("next")}")
+    expect listed_ids(second) == [ids[2]]
+    expect json.parse(second.body).at("next").opt_text() is none
+    expect listed_ids(crew.get("/networks/town/repairs?status=cannot_isolate")) == [ids[2]]
   })
 }
 
@@ -110,5 +128,30 @@ test "when two repairs finish at once, the valve that they share isn't forgotten
       () => tasks.map_index(2, i => finish(crew, ids[i], mains[i]).json_at("reopen")),
     )
     expect lists.any(list => list.contains("ab-b"))
+  })
+}
+
+test "two reports of one leak are two repairs, and its valves stay closed until both have finished" {
+  with_server(() => {
+    (crew, first) = set_up_kloof_leak()
+    second = start_repair(crew, "kloof")
+    expect first != second
+    close(crew, ["v1", "v2"])
+
+    done = finish(crew, first, "kloof")
+    expect done.json_at("reopen") == "[]" and done.json_at("keep_closed") == `["v1","v2"]`
+    expect digging(crew, second) == "safe []"
+
+    expect finish(crew, second, "kloof").json_at("to_open") == `["v1","v2"]`
+    expect show_repair(crew, first).json_at("to_open") == `["v1","v2"]`
+  })
+}
+
+test "a finish whose main isn't an id gets 400, unless the repair is unknown" {
+  with_server(() => {
+    (crew, repair) = set_up_kloof_leak()
+    expect finish(crew, repair, "a b").status() == 400
+    expect show_repair(crew, repair).text_at("status") == "enclosed"
+    expect finish(crew, repair + 1, "a b").status() == 404
   })
 }

@@ -130,6 +130,24 @@ test "a leak that's reported as its valve is removed gets a list for the network
   })
 }
 
+test "a valve that's renamed forgets its condition and its position" {
+  with_server(() => {
+    crew = set_up_town(sample.gardens())
+    _ = (report_valve(crew, "v1", :stuck_closed), report_valve(crew, "v2", :stuck_closed))
+    expect show_outage(crew).json_at("affected.households") == `["12-kloof"]`
+
+    body = gardens_with([("v1", "kloof", "molteno"), ("w2", "kloof", "a"), ("v3", "mill", "b")])
+    expect admin().put("/networks/town", body).status() == 200
+    renamed = crew.get("/networks/town/valves/w2")
+    expect renamed.text_at("condition") == "working" and renamed.text_at("position") == "open"
+    expect show_outage(crew).json_at("affected")
+      == `{"household_count":0,"households":[],"tanker_sites":[]}`
+
+    expect report_valve(crew, "w2", :stuck_closed).json_at("outage.affected.households")
+      == `["12-kloof"]`
+  })
+}
+
 // ## Moving a valve
 
 test "a crew is sent to a valve on its list that has moved" {

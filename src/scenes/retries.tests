@@ -5,7 +5,9 @@ import /src/clients {
   admin, close, digging, finish, is_conflict, report_leak, report_valve, set_up_town, show_outage,
   start_repair, turn, undo,
 }
-import /src/gardens { gardens_with_v2_for_v3, positions, set_up_kloof_leak, split_gardens }
+import /src/gardens {
+  gardens_with, gardens_with_v2_for_v3, positions, set_up_kloof_leak, split_gardens,
+}
 import /src/main { with_server }
 import /src/sample
 
@@ -180,5 +182,21 @@ test "the retry of any other refused write is tried afresh" {
     _ = finish(crew, repair, "kloof")
     expect engineer.put("/networks/town", split_gardens()).status() == 200
     expect turn(closer, "v4", :closed).text_at("valve.position") == "closed"
+  })
+}
+
+test "once its valve is removed, a refusal is repeated, and a success is already done" {
+  with_server(() => {
+    crew = set_up_town(sample.gardens())
+    (undoer, closer) =
+      (crew.with_header("idempotency-key", "first"), crew.with_header("idempotency-key", "second"))
+    expect is_conflict(undo(undoer, "v3"), "nothing_to_undo")
+    close(closer, ["v3"])
+    without_v3 = gardens_with([("v1", "kloof", "molteno"), ("v2", "kloof", "a")])
+    expect admin().put("/networks/town", without_v3).status() == 200
+
+    expect is_conflict(undo(undoer, "v3"), "nothing_to_undo")
+    expect is_conflict(turn(closer, "v3", :closed), "already_done")
+    expect turn(crew.with_header("idempotency-key", "third"), "v3", :closed).status() == 404
   })
 }

@@ -101,3 +101,20 @@ test "a wrong report that a valve is stuck closed doesn't outlast the report tha
     expect undone.status() == 200 and undone.text_at("valve.position") == "closed"
   })
 }
+
+test "a wrong report that a valve is stuck open forgets that it was closed, until that's sent again" {
+  with_server(() => {
+    crew = set_up_town(sample.gardens())
+    close(crew, ["v1", "v2"])
+    _ = report_valve(crew, "v2", :stuck_open)
+    mended = report_valve(crew, "v2", :working)
+    expect mended.text_at("valve.position") == "open"
+    expect mended.json_at("outage.to_open") == `["v1"]`
+    expect mended.json_at("outage.affected")
+      == `{"household_count":0,"households":[],"tanker_sites":[]}`
+
+    closed = turn(crew, "v2", :closed)
+    expect closed.json_at("outage.to_open") == `["v1","v2"]`
+    expect closed.json_at("outage.affected.households") == `["12-kloof"]`
+  })
+}
