@@ -2,7 +2,8 @@
 import sql
 import server/scenarios { anonymous, becomes_true, checkpoint, start }
 import /src/clients {
-  admin, close, digging, finish_with, is_conflict, report_leak, show_outage, turn, undo,
+  admin, close, digging, finish_with, is_conflict, report_leak, report_valve, show_outage, turn,
+  undo,
 }
 import /src/database
 import /src/gardens { positions }
@@ -10,12 +11,13 @@ import /src/main { with_old_database }
 
 with main
 
-// Each older build is named for what it lacked, and had run `step_count` of the migrations.
+// Each older build had run the first `step_count` of the migrations.
 table OldBuild           | step_count: Size {
   without_whole_networks | 15  // network_is_whole came next.
   without_positions      | 20  // add_valve_position came next.
   without_undo           | 25  // add_valve_undo_to came next.
   without_kept_refusals  | 26  // Its finish named no main, and its undo could close a valve.
+  with_kept_refusals     | 26  // It saved just what today's does.
 }
 
 // Upgrades a database in which that build had saved these rows.
@@ -187,4 +189,42 @@ test "a request that an older build carried out can still be retried" {
       expect finish_with(finisher, 1, "").status() == 200
     },
   )
+}
+
+// ## From the first build that kept refusals
+
+// The admin's key "c" reported v2 as stuck open, which added v3 to repair 1. Then "r" tried to open
+// v1, and was refused.
+const report_and_refusal_keys: List<Sql> = [
+  """
+    insert into acted_once (who, status, rank, until_ms, key, sum, response)
+    values ('1', 200, 3, 1e15,
+      chr(10) || chr(10) || 'e639278b1f54bf9a92c3f482a710ee12e060b7f9126619fd57e5af41cd63f7c2',
+      decode('3fb177ad13b3c5553d95ad8e08758d2181dc4a7437e828425d13179bdc1f3d37', 'hex'),
+      decode('6b657074311464f9118f0c67247beac2016077235c922094917defd5d3ac1efb'
+        || 'a8ef33b78894e0324112db523af216b1593a14c6fa738788a6fd1b6b8a626893'
+        || 'e9629823d8e25af36217ea05b1f9868931798475f40aea3c5fe2511758e6e9f6'
+        || '1331f5104ff1bb6a2ab0', 'hex'))
+    """,
+  """
+    insert into acted_once (who, status, rank, until_ms, key, sum, response)
+    values ('1', 200, 3, 1e15,
+      chr(10) || chr(10) || 'b3516a65fb7aa17ad3f5e041204a3bbdf1594fab3fe38329d1e2289cf1938a9a',
+      decode('62eee486ca8def44dac694707d9efe13e98ede513702a8a64d2aabd42b40b410', 'hex'),
+      decode('6b65707431ffd44befcce555e012c0cf9157b6c612cedd21ba9b0fbe562d257d'
+        || '1ffe3ebd546424a43d0d35219254ba529e81bcc3cd898c145a5ca2b22640442d'
+        || '67ec4ed388c780ea2a4c976b323f4babe7316a104f5313bcae7a86b6b0555385'
+        || '8155601dfa2a4fad708ff0f96fc24495e7d9', 'hex'))
+    """,
+]
+
+test "a report and a refusal that an older build kept get the same answers again" {
+  with_data_from(:with_kept_refusals, old_gardens + report_and_refusal_keys, () => {
+    _ = report_leak(admin(), "mill")
+    again = report_valve(admin().with_header("idempotency-key", "c"), "v2", :stuck_open)
+    expect again.json_at("also_close") == `["v3"]` and again.text_at("valve.condition") == "working"
+
+    refused = turn(admin().with_header("idempotency-key", "r"), "v1", :open)
+    expect is_conflict(refused, "in_use") and refused.contains("repair 1 needs")
+  })
 }
