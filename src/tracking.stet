@@ -1,6 +1,6 @@
 // What's on record of one valve, with enough to take back the last position that a crew sent.
 import sql { Row }
-import ./operations { Condition, Position, stuck_at }
+import ./operations { Condition, Position }
 
 // `undo_to` is none if there's nothing to take back.
 pub data Tracked is Row { id: Text, condition: Condition, position: Position, undo_to: Position? }
@@ -66,11 +66,20 @@ pub fn Tracked.reported(self, condition: Condition) -> Tracked {
   claim if condition is :working { result.undo_to == @undo_to }
   claim if condition is :stuck_closed and @undo_to != some(:open) { result.undo_to == @undo_to }
 
-  if @condition is :stuck_closed and condition is :working {
-    return Tracked { ..self, condition, position: :unknown }
+  position = match condition {
+    :working => if @condition is :stuck_closed { :unknown } else { @position }
+    :stuck_open => :open
+    :stuck_closed => :closed
   }
 
-  position = stuck_at(condition) else return Tracked { ..self, condition }
-  undo_to = @undo_to.map(to => if to is :unknown and position is :closed { to } else { position })
+  undo_to = @undo_to.map(earlier => undo_after_report(condition, earlier))
   Tracked { id: @id, condition, position, undo_to }
+}
+
+// Where an undo should lead after that report, if until now it led to `earlier`.
+table undo_after_report(condition: Condition, earlier: Position) -> Position {
+  :working      | _        => earlier
+  :stuck_open   | _        => :open     // It holds no water back, wherever it was before.
+  :stuck_closed | :unknown => :unknown  // The crew's slip is taken back, and it still isn't open.
+  :stuck_closed | _        => :closed   // Those behind it have to stay named.
 }
