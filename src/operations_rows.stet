@@ -1,27 +1,24 @@
 // Saves and loads what crews have reported.
 import error
-import sql { Row }
 import server/db { Tx }
 import server/row
 import ./access { Locked, Network }
 import ./layout { Layout }
-import ./operations { Condition, Operations, Position, Repair }
+import ./operations { Operations, Repair }
+import ./tracking_rows
 
 // A change goes over every active repair, and this bounds that work.
 const max_active_repairs = 1_000
 
-data Stuck is Row { id: Text, condition: Condition }
-data Turned is Row { id: Text, position: Position }
-
 pub fn load(edit tx: Tx, network: Network) -> Operations {
-  stuck = tx.all<Stuck>("select * from {network.valves()} where condition <> 'working' order by id")
-  turned = tx.all<Turned>("select * from {network.valves()} where position <> 'open' order by id")
+  stuck = tracking_rows.load_stuck(edit tx, network)
+  not_open = tracking_rows.load_not_open(edit tx, network)
   Operations {
     active: tx.all<Repair>(
       "select * from {network.repairs()} where status <> 'finished' order by id"
     ),
     stuck: Map.of(stuck, valve => (valve.id, valve.condition)),
-    positions: Map.of(turned, valve => (valve.id, valve.position)),
+    positions: Map.of(not_open, valve => (valve.id, valve.position)),
   }
 }
 

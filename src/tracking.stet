@@ -1,9 +1,14 @@
-// What's on record of one valve, with enough to take back the last position that a crew sent.
+// What's on record of one valve, and how a position, an undo, a report and a move each change it.
 import sql { Row }
+import ./layout { Valve }
 import ./operations { Condition, Position }
 
-// `undo_to` is none if there's nothing to take back.
+// `undo_to` is for taking back the last position that a crew sent, and is none if there isn't one.
 pub data Tracked is Row { id: Text, condition: Condition, position: Position, undo_to: Position? }
+
+fn Tracked.new(take id: Text) -> Tracked {
+  Tracked { id, condition: :working, position: :open, undo_to: none }
+}
 
 // A position that the valve already has doesn't count as sent.
 pub fn Tracked.sent(self, position: Position) -> Tracked {
@@ -82,4 +87,47 @@ table undo_after_report(condition: Condition, earlier: Position) -> Position {
   :stuck_open   | _        => :open     // It holds no water back, wherever it was before.
   :stuck_closed | :unknown => :unknown  // The crew's slip is taken back, and it still isn't open.
   :stuck_closed | _        => :closed   // Those behind it have to stay named.
+}
+
+// An id that has moved may now stand for a different valve, which no crew has closed.
+fn Tracked.moved(self) -> Tracked {
+  claim result.id == @id and result.condition == @condition
+  claim result.position == if @position is :closed { :unknown } else { @position }
+  claim result.undo_to == if @undo_to == some(:closed) { some(:unknown) } else { @undo_to }
+
+  Tracked { ..self, position: unconfirmed(@position), undo_to: @undo_to.map(unconfirmed) }
+}
+
+fn unconfirmed(position: Position) -> Position {
+  if position is :closed { :unknown } else { position }
+}
+
+// A valve's record, and where the network has it.
+pub data Placed is Row { tracked: Tracked, main: Text, node: Text }
+
+// Gives each of a replacement's valves its record. `earlier` is the valves that the network has had
+// until now, and one that isn't in `records` is as good as new.
+pub fn carried_over(records: Map<Text, Tracked>, earlier: [Valve], later: [Valve]) -> List<Placed> {
+  proved require every id, record in records { record.id == id }
+  claim result.size == later.size
+  claim every at, placed in result {
+    placed.tracked.id == later[at].id and later[at].sits_at(placed.main, placed.node)
+  }
+
+  claim every at, placed in result {
+    placed.tracked == match records.get(later[at].id) {
+      some(was) => if earlier.has(later[at]) { was } else { was.moved() }
+      none => Tracked { id: later[at].id, condition: :working, position: :open, undo_to: none }
+    }
+  }
+
+  old_places = Set.of(earlier.filter(valve => records.has(valve.id)))
+  later.map(valve => {
+    tracked = match records.get(valve.id) {
+      some(was) => if old_places.has(valve) { was } else { was.moved() }
+      none => Tracked.new(valve.id)
+    }
+
+    Placed { tracked, main: valve.main, node: valve.at }
+  })
 }

@@ -11,7 +11,7 @@ import ./layout_rows
 import ./operations { Condition, Operations, Position, stuck_at }
 import ./operations_rows
 import ./outage { Outage }
-import ./tracking { Tracked }
+import ./tracking_rows
 
 pub fn add_routes(edit router: http.Router<Text>) {
   router.query("GET /networks/:name/valves/:id", show_valve)
@@ -48,18 +48,6 @@ fn show_valve(user: SignedIn<Text>, edit tx: Tx, name: Name, id: Name) -> Detail
   details(edit tx, network, operations_rows.load(edit tx, network), id)
 }
 
-fn find_tracked(edit tx: Tx, locked: Locked, id: Text) -> Tracked {
-  error.found(tx.find<Tracked>(locked.network.valves(), id))
-}
-
-fn save(edit tx: Tx, locked: Locked, valve: Tracked) {
-  tx.must_change("""
-    update {locked.valves()}
-    set condition = {valve.condition}, position = {valve.position}, undo_to = {valve.undo_to}
-    where id = {valve.id}
-    """)
-}
-
 data Report is Json { condition: Condition }
 data Reported is Json { network: Text, valve: Text, added: Set<Text> }
 
@@ -70,8 +58,8 @@ fn report_condition(
   id: Name,
   report: Report,
 ) -> Noted<NoNote, Reported> {
-  claim before save(_, _, valve) {
-    last find_tracked returned was and valve == was.reported(report.condition)
+  claim before tracking_rows.save(_, _, valve) {
+    last tracking_rows.find returned was and valve == was.reported(report.condition)
   }
 
   claim if succeeds {
@@ -83,7 +71,11 @@ fn report_condition(
   }
 
   locked = access.lock_network(edit tx, crew, name)
-  save(edit tx, locked, find_tracked(edit tx, locked, id).reported(report.condition))
+  tracking_rows.save(
+    edit tx,
+    locked,
+    tracking_rows.find(edit tx, locked.network, id).reported(report.condition),
+  )
   layout = layout_rows.load_without_customers(edit tx, locked.network)
   added = operations_rows.update_repairs(edit tx, locked, layout)
   Noted { note: (), reply: Reported { network: name, valve: id, added } }
@@ -145,11 +137,14 @@ fn report_position(
       }
   }
 
-  claim before save(_, _, valve) {
-    last find_tracked returned was and valve == was.sent(report.position.position)
+  claim before tracking_rows.save(_, _, valve) {
+    last tracking_rows.find returned was and valve == was.sent(report.position.position)
   }
 
-  claim if succeeds { (result.reply.refusal is none) == (save called) }
+  claim if succeeds {
+    (result.reply.refusal is none) == (tracking_rows.save called)
+  }
+
   claim if succeeds {
     after access.Locked.valves(_) returned _ { operations_rows.update_repairs returned _ }
   }
@@ -160,7 +155,11 @@ fn report_position(
     return Noted { note: (), reply: Decision { network: name, valve: id, refusal } }
   }
 
-  save(edit tx, locked, find_tracked(edit tx, locked, id).sent(report.position.position))
+  tracking_rows.save(
+    edit tx,
+    locked,
+    tracking_rows.find(edit tx, locked.network, id).sent(report.position.position),
+  )
 
   // This may be the last of a repair's nearest valves.
   layout = layout_rows.load_without_customers(edit tx, locked.network)
@@ -189,24 +188,27 @@ fn turn_refusal(operations: Operations, id: Text, turn: Turn) -> Refusal? {
 // Nobody turns anything, so this is allowed while a repair holds the valve.
 fn undo_position(crew: Crew, edit tx: Tx, name: Name, id: Name) -> Noted<NoNote, Decision> {
   // It saves no valve as `closed` that wasn't already.
-  claim before save(_, _, valve) {
-    last find_tracked returned was
+  claim before tracking_rows.save(_, _, valve) {
+    last tracking_rows.find returned was
       and valve.id == was.id
       and (valve.position != :closed or was.position is :closed)
   }
 
-  claim if succeeds { (result.reply.refusal is none) == (save called) }
+  claim if succeeds {
+    (result.reply.refusal is none) == (tracking_rows.save called)
+  }
+
   claim if succeeds {
     after access.Locked.valves(_) returned _ { operations_rows.update_repairs returned _ }
   }
 
   locked = access.lock_network(edit tx, crew, name)
-  restored = find_tracked(edit tx, locked, id).undone() else return Noted {
+  restored = tracking_rows.find(edit tx, locked.network, id).undone() else return Noted {
     note: (),
     reply: Decision { network: name, valve: id, refusal: :nothing_to_undo },
   }
 
-  save(edit tx, locked, restored)
+  tracking_rows.save(edit tx, locked, restored)
 
   // An undo closes no valve, but a repair in old data may still be waiting to narrow.
   layout = layout_rows.load_without_customers(edit tx, locked.network)
