@@ -8,10 +8,11 @@ import ./access { Crew, Locked, Network }
 import ./advice
 import ./layout { Name, Valve }
 import ./layout_rows
-import ./operations { Condition, Operations, Position, stuck_at }
+import ./operations { Condition, Operations, Position }
 import ./operations_rows
 import ./outage { Outage }
 import ./tracking_rows
+import ./turns { Refusal, Turn, turn_refusal }
 
 pub fn add_routes(edit router: http.Router<Text>) {
   router.query("GET /networks/:name/valves/:id", show_valve)
@@ -96,25 +97,7 @@ fn show_reported(crew: Crew, edit tx: Tx, reported: Reported) -> Outcome? {
   }
 }
 
-// A crew knows where it has left a valve, so it can't send `unknown`.
-table Turn | position: Position {
-  open     | :open
-  closed   | :closed
-}
-
 data PositionReport is Json { position: Turn }
-
-// `in_use` has the id of a repair that holds the valve.
-type Refusal = in_use(Int) | stuck | nothing_to_undo
-
-fn Refusal.to_error(self) -> error.Error {
-  match self {
-    :in_use(repair) => error.conflict("repair {repair} needs that valve closed", code: "in_use")
-    :stuck => error.conflict("that valve is stuck, so report it as working first", code: "stuck")
-    :nothing_to_undo =>
-      error.conflict("that valve has no position to take back", code: "nothing_to_undo")
-  }
-}
 
 // This is stored for retries, and an older build's has no `refusal`. A change that failed with its
 // refusal would roll its key back, and a late retry could then be carried out.
@@ -165,24 +148,6 @@ fn report_position(
   layout = layout_rows.load_without_customers(edit tx, locked.network)
   _ = operations_rows.update_repairs(edit tx, locked, layout)
   Noted { note: (), reply: Decision { network: name, valve: id } }
-}
-
-fn turn_refusal(operations: Operations, id: Text, turn: Turn) -> Refusal? {
-  claim (result is none) == match turn {
-    :open => not operations.must_stay_closed(id)
-    :closed => operations.stuck.get(id) != some(:stuck_open)
-  }
-
-  if turn is :open
-      and operations.active.first_where(repair => repair.valves.has(id)) is some(holder) {
-    return :in_use(holder.id)
-  }
-
-  if stuck_at(operations.condition(id)) is some(position) and position != turn.position {
-    return :stuck
-  }
-
-  none
 }
 
 // Nobody turns anything, so this is allowed while a repair holds the valve.
