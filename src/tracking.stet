@@ -122,12 +122,12 @@ pub fn carried_over(records: Map<Text, Tracked>, earlier: [Valve], later: [Valve
   }
 
   old_places = Set.of(earlier.filter(valve => records.has(valve.id)))
-  later.map(valve => {
-    tracked = match records.get(valve.id) {
+  later.map(valve => Placed {
+    tracked: match records.get(valve.id) {
       some(was) => if old_places.has(valve) { was } else { was.moved() }
       none => Tracked.new(valve.id)
-    }
-
-    Placed { tracked, main: valve.main, node: valve.at }
+    },
+    main: valve.main,
+    node: valve.at,
   })
 }
