@@ -237,7 +237,7 @@ code that joins the steps. So these are only tested:
 - Each check and reply is given the right data, and the reply that was worked out is the one sent.
 
 ## What's only tested
-- Crews work on 40 random towns, and the lists in their replies are compared with a plain model of
+- Crews work on 80 random towns, and the lists in their replies are compared with a plain model of
   the water. Meanwhile the server is restarted, and an engineer adds, moves and removes valves,
   mains and reservoirs. The model says which of those changes have to be refused, and takes a valve
   that has moved to be open until a crew is sent to it. Crews also turn valves, both from their

@@ -18,7 +18,7 @@ test "crews who do as they're told keep every leak isolated, and the outage is a
   set_time_limit(5m)
   with_server(() => {
     with db.Pool = db.new_pool(), db.Db = test_db.of_scene() {
-      field_day.play(u64(each(0..40)), steps: 70)
+      field_day.play(u64(each(0..80)), steps: 70)
     }
   })
 }
