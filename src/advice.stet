@@ -169,9 +169,7 @@ fn stuck_valves_in(zone: Set<Place>, layout: Layout, closable: Set<Text>) -> Lis
 }
 
 pub fn for_finished(repair: Repair, operations: Operations) -> Advice {
-  claim result is :finished(told) and every other in operations.active {
-    every valve in other.valves { not told.reopen.has(valve) }
-  }
+  claim result is :finished(told) and every valve in told.reopen { not operations.is_held(valve) }
 
   // Each of its valves is on just one list, apart from any that's stuck open and so can't be
   // turned.

@@ -38,6 +38,15 @@ pub data Operations {
 pub fn Operations.condition(self, valve: Text) -> Condition { @stuck.get(valve) else :working }
 pub fn Operations.position(self, valve: Text) -> Position { @positions.get(valve) else :open }
 
+// Whether an active repair holds the valve.
+pub spec fn Operations.is_held(self, valve: Text) -> Bool {
+  any repair in @active { repair.valves.has(valve) }
+}
+
+pub spec fn Operations.is_held_by_another(self, valve: Text, besides: Int) -> Bool {
+  any repair in @active { repair.id != besides and repair.valves.has(valve) }
+}
+
 // The valves that can hold water back. One that's stuck closed does.
 pub fn Operations.closable(self, valves: [Valve]) -> Set<Text> {
   claim every id: Text {
@@ -197,8 +206,7 @@ pub fn Operations.valves_gained(self, updated: [Repair]) -> Set<Text> {
 
 // Whether an active repair holds the valve, and `later` has it in a place where `earlier` didn't.
 pub spec fn Operations.has_moved(self, earlier: [Valve], later: [Valve], id: Text) -> Bool {
-  (any repair in @active { repair.valves.has(id) })
-    and any valve in later { valve.id == id and not earlier.has(valve) }
+  @is_held(id) and any valve in later { valve.id == id and not earlier.has(valve) }
 }
 
 // An id that has moved may now stand for a different valve, which no crew has closed.
@@ -215,8 +223,7 @@ pub fn Operations.valves_moved(self, earlier: [Valve], later: [Valve]) -> Set<Te
 fn Operations.without(self, id: Int) -> Operations {
   claim every valve: Text {
     result.must_stay_closed(valve)
-      == (@stuck.get(valve) == some(:stuck_closed)
-        or any repair in @active { repair.id != id and repair.valves.has(valve) })
+      == (@stuck.get(valve) == some(:stuck_closed) or @is_held_by_another(valve, besides: id))
   }
 
   Operations {
@@ -227,7 +234,7 @@ fn Operations.without(self, id: Int) -> Operations {
 }
 
 pub spec fn Operations.must_stay_closed(self, valve: Text) -> Bool {
-  @stuck.get(valve) == some(:stuck_closed) or @active.any(repair => repair.valves.has(valve))
+  @stuck.get(valve) == some(:stuck_closed) or @is_held(valve)
 }
 
 pub fn Operations.keep_closed(self) -> Set<Text> {
@@ -277,9 +284,7 @@ fn Operations.are_closed(self, valves: Set<Text>) -> Bool {
 }
 
 pub spec fn Operations.is_to_open(self, valve: Text) -> Bool {
-  @condition(valve) is :working
-    and @position(valve) != :open
-    and every repair in @active { not repair.valves.has(valve) }
+  @condition(valve) is :working and @position(valve) != :open and not @is_held(valve)
 }
 
 pub fn Operations.to_open(self) -> Set<Text> {
@@ -310,24 +315,21 @@ pub fn Operations.closed_without(self, id: Int) -> Set<Text> {
     result.has(valve)
       == (@stuck.get(valve) == some(:stuck_closed)
         or @is_to_open(valve)
-        or any repair in @active { repair.id != id and repair.valves.has(valve) })
+        or @is_held_by_another(valve, besides: id))
   }
 
   @without(id).keep_closed().union(@to_open())
 }
 
-// Returns those of a finished repair's valves that its crew may open now.
+// Returns those of the valves that a crew may open now. Both a finished repair's `reopen` and the
+// outage's `to_open` come from this.
 pub fn Operations.may_reopen(self, valves: Set<Text>) -> Set<Text> {
-  claim every repair in @active {
-    every valve in repair.valves { not result.has(valve) }
-  }
+  claim every valve in result { not @is_held(valve) }
 
   // No valve that can be opened is left closed for nothing.
   claim every valve: Text {
     result.has(valve)
-      == (valves.has(valve)
-        and @condition(valve) is :working
-        and @active.all(repair => not repair.valves.has(valve)))
+      == (valves.has(valve) and @condition(valve) is :working and not @is_held(valve))
   }
 
   closed = @keep_closed()

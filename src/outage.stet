@@ -71,9 +71,7 @@ pub fn Outage.of(layout: Layout, operations: Operations) -> Outage {
   // No valve is forgotten, and none that a repair holds is offered.
   claim every valve: Text {
     if operations.condition(valve) is :working and operations.position(valve) != :open {
-      result.closed_valves.has(valve)
-        and result.to_open.has(valve)
-          != any repair in operations.active { repair.valves.has(valve) }
+      result.closed_valves.has(valve) and result.to_open.has(valve) != operations.is_held(valve)
     }
   }
 
