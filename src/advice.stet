@@ -265,6 +265,7 @@ pub proof fn also_close_is_enough(before: Operations, after: Operations) {
 
 // Nor has a replacement left them at the wrong place: each valve on a list is either where its crew
 // closed it, or is asked for. `earlier` and `later` are the network's valves on either side of it.
+// As in networks.enter_network, the moved valves are those that repairs hold after their update.
 pub proof fn also_close_follows_valves(
   before: Operations,
   after: Operations,
@@ -277,7 +278,7 @@ pub proof fn also_close_follows_valves(
       if repair.valves.has(valve.id) {
         (before.active[at].valves.has(valve.id) and earlier.has(valve))
           or also_close(
-            before.valves_gained(after.active).union(before.valves_moved(earlier, later)),
+            before.valves_gained(after.active).union(after.valves_moved(earlier, later)),
             after,
           ).has(valve.id)
       }
