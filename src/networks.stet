@@ -72,8 +72,8 @@ fn enter_network(
 
   (locked, is_new) = access.lock_or_add_network(edit tx, engineer, name)
   operations = operations_rows.load(edit tx, locked.network)
-  check_repairs(layout, operations)
-  check_leaks(layout_rows.load_mains(edit tx, locked.network), layout.mains, operations)
+  check_nothing_in_use_is_left_out(layout, operations)
+  check_no_leak_is_moved(layout_rows.load_mains(edit tx, locked.network), layout.mains, operations)
   were = layout_rows.load_valves(edit tx, locked.network)
   layout_rows.replace(edit tx, locked, layout, operations, were)
 
@@ -104,7 +104,7 @@ fn show_entered(engineer: Engineer, edit tx: Tx, entered: Entered) -> http.Respo
 }
 
 // A layout can't leave out a main that's being repaired, or a valve that's closed for a repair.
-fn check_repairs(layout: Layout, operations: Operations) {
+fn check_nothing_in_use_is_left_out(layout: Layout, operations: Operations) {
   claim succeeds == operations.fits(layout)
 
   mains = Set.of<Text>(layout.mains.map(main => main.id))
@@ -116,8 +116,8 @@ fn check_repairs(layout: Layout, operations: Operations) {
   }
 }
 
-// Nor can it change an end of a main that's being repaired.
-fn check_leaks(earlier: [Main], later: [Main], operations: Operations) {
+// A layout can't change an end of a main that's being repaired.
+fn check_no_leak_is_moved(earlier: [Main], later: [Main], operations: Operations) {
   claim succeeds == operations.keeps_leaks_in_place(earlier, later)
 
   repair_in = Map.of(operations.active, repair => (repair.main, repair.id))
