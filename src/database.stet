@@ -1,4 +1,16 @@
-// The tables.
+// The tables, as the steps that made them. Later steps drop some of what earlier ones add, so these
+// are the checks in force today, beside the tables' own keys and `check` clauses:
+//
+// - finished_repair_is_final: a finished repair never changes.
+// - stuck_valve_is_on_no_list: no valve is marked as stuck open while an active repair lists it.
+// - active_repair_has_its_main: an active repair's main stays in its network.
+// - network_is_whole: every main has its nodes, and every valve has its main. It takes the place
+//   of the foreign keys that create_layout gave `main` and `valve`.
+// - repair_only_drops_spare_valves: a repair only lets go of a valve that's in its network, and
+//   then only if that's stuck open or the repair has narrowed.
+//
+// repair_keeps_its_valves and repair_only_drops_stuck_valves were earlier forms of the last one,
+// and have been dropped. Keep this list true when you add a step.
 import server/db
 import server/db_rules
 import server/idempotency_sql
@@ -26,7 +38,8 @@ pub Migrations is db.Schema {
       "create_network",
       "create table network (id bigserial primary key, name text not null unique)",
     ),
-    // Ids sort by their bytes, so that lists come in the same order on every database.
+    // Ids sort by their bytes, so that lists come in the same order on every database. The foreign
+    // keys of `main` and `valve`, and main's indexes by node, are dropped below.
     db.step(
       "create_layout",
       """
@@ -86,7 +99,8 @@ pub Migrations is db.Schema {
         create index stuck_valve on valve (network_id) where condition <> 'working'
         """,
     ),
-    // A repair only lets go of a valve that's stuck open.
+    // No longer in force. It stopped a repair from dropping a valve that could be closed, but
+    // missed one that had left the network.
     db_rules.on_update(
       "repair_keeps_its_valves",
       "repair",
@@ -97,9 +111,8 @@ pub Migrations is db.Schema {
             and valve.id <> all(new.valves) and valve.condition <> 'stuck_open')
         """,
     ),
-    // That rule let a repair drop a valve that had left the network. This one doesn't, so it also
-    // refuses a replacement that leaves one out. A rule on deleting valves would be more direct,
-    // but it slows the replacement of a city by several seconds.
+    // No longer in force. It only let a repair drop a valve that was stuck open, so none could
+    // narrow.
     db_rules.on_update(
       "repair_only_drops_stuck_valves",
       "repair",
@@ -137,8 +150,8 @@ pub Migrations is db.Schema {
     ),
     // Postgres checks a foreign key row by row. For a network that its statistics don't have, any
     // index that begins with network_id looks as good as the right one, and with the wrong one each
-    // check reads the whole network. So these keys go, and `main` keeps just one index. A layout is
-    // only saved whole, and is proved to be valid.
+    // check reads the whole network. So the foreign keys of `main` and `valve` go, and `main` keeps
+    // just one index. network_is_whole checks the same references.
     db.step(
       "drop_main_foreign_keys",
       """
@@ -152,9 +165,10 @@ pub Migrations is db.Schema {
       "drop_valve_foreign_key",
       "alter table valve drop constraint valve_network_id_main_fkey",
     ),
-    // This does the job of those keys. A write that could break a network puts it in
-    // `unchecked_network`, and the commit checks it once, and takes it out again. A rule from
-    // db_rules would run for each row that's written, which doubles the time to replace a city.
+    // Every main has its nodes, and every valve has its main. A write that could break a network
+    // puts it in `unchecked_network`, by the triggers of the three watch_ steps, and the commit
+    // checks it once, and takes it out again. A rule from db_rules would run for each row that's
+    // written, which doubles the time to replace a city.
     //
     // The check has no join, so no plan can read the network again for each row. It updates the
     // network's row so that writers take turns, and one whose snapshot is out of date is refused.
@@ -234,7 +248,7 @@ pub Migrations is db.Schema {
           for each row execute function mark_unchecked()
         """,
     ),
-    // The server mustn't start on a network that was broken before those triggers were there.
+    // The server mustn't start on a network that was broken before network_is_whole was added.
     db.step(
       "check_saved_networks",
       "set constraints all immediate; insert into unchecked_network select id from network",
@@ -286,8 +300,9 @@ pub Migrations is db.Schema {
         end $$
         """,
     ),
-    // Whether each of those repairs is enclosed, and holds just its nearest valves, all closed.
-    // `held` is worked out first, so that no plan can copy a zone's list for each of its places.
+    // Whether each of the repairs in `ids` is enclosed, and holds just its nearest valves, all
+    // closed. `held` is worked out first, so that no plan can copy a zone's list for each of its
+    // places.
     db.step(
       "create_are_narrowed",
       """
@@ -317,9 +332,13 @@ pub Migrations is db.Schema {
         $$
         """,
     ),
-    // A repair may now also drop a valve of its network by narrowing. It isn't enough that those it
-    // keeps are closed, since that would let a crew in the trench lose any of its valves. As with
-    // network_is_whole, the commit checks each network once, however many of its repairs changed.
+    // A repair may drop a valve of its network if that's stuck open, or by narrowing. It isn't
+    // enough that those it keeps are closed, since that would let a crew in the trench lose any of
+    // its valves. As with network_is_whole, the commit checks each network once, however many of
+    // its repairs changed.
+    //
+    // This also refuses a replacement that leaves out a repair's valve. A rule on deleting valves
+    // would be more direct, but it slows the replacement of a city by several seconds.
     db.step(
       "repair_only_drops_spare_valves",
       """
