@@ -77,4 +77,3 @@ SPEC.md and README.md give the rest.
   narrows at its network's next report or replacement.
 - The service doesn't check a network again as it loads it. The database keeps rule 9, whoever writes
   to it.
-- A token that's issued to account 1 works beside `ADMIN_TOKEN`.

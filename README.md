@@ -1,41 +1,39 @@
 # Which Valves to Close
 
-An HTTP service on Postgres that finds the valves enclosing a leak in a water network, widens the
-shutdown around stuck ones, and says who loses supply. It tracks valves as crews turn them, to say
-when it's safe to dig and what's left to open. NOTES.md has the decisions behind it.
+When a water main leaks, a crew has to close enough valves to keep water from it, and should leave as
+few taps dry as it can. This HTTP service works out which valves those are.
+
+Engineers enter a network of reservoirs, mains, valves and customers. A crew reports a leak, and gets
+a list of valves to close, with the households that will be dry and the priority sites, such as
+clinics, that will need a tanker. If a valve is stuck, the service widens the shutdown around it. As
+crews report the valves that they turn, it says when it's safe to dig, and afterwards what's left to
+open. It keeps its data in Postgres.
+
+The choice of valves, the verdict that it's safe to dig and the list of who is dry are proved right
+for the network and the positions on record. Saving, loading, roles and retries are only tested.
+[What's proved](#whats-proved) has the details, and [Limits](#limits) says what can still go wrong.
 
 ## Run it
-Postgres 14 or later has to be installed. This builds the server, and runs it on a development
+You need Stet, and Postgres 14 or later. These commands build the server, and run it on a development
 database at http://127.0.0.1:8080:
 
-    export ADMIN_TOKEN=$(openssl rand -hex 16)
+    export ADMIN_TOKEN=$(openssl rand -hex 16); echo "export ADMIN_TOKEN=$ADMIN_TOKEN"
     stet build && kit/bin/with-database tmp/main
 
-To use your own database, set `DATABASE_URL`. `HOST`, `PORT` and `HOSTS` say where it listens and
-what names it answers to. Several copies can share a database.
-
-`ADMIN_TOKEN` signs in as account 1, and changing it doesn't end a token that was issued to that
-account. To end one, call `POST /accounts/1/token` with `ADMIN_TOKEN`, and throw the new token away.
-
-**To upgrade from a build that has no undo, stop every copy of it first.** It doesn't keep what an
-undo restores up to date, and it won't start again once this one has. If it had no valve positions
-either, the valves of active repairs start as `unknown` unless they're stuck closed, so crews have to
-report each as closed before it's safe to dig.
-
-**To upgrade from a build whose finish names no main,** stop every copy of it too, and have crews' clients
-send the main. That build could show an open valve as `closed`, after an undo, a wrong `stuck_closed` or
-a retry, and let a main be split under repair. The upgrade keeps each `closed` that it saved, so have
-crews check those valves, and the shutdown of any repair whose main was changed.
-
 ## Try it
-In another shell with the same `ADMIN_TOKEN`, add an engineer, and enter a network:
+Open another bash shell, and paste in the `export` line that the first one printed. You also need jq,
+and curl 7.82 or later. Below, a line that begins with `#` shows what the command before it prints.
 
-    api() { path=$1; shift; curl -s "127.0.0.1:8080$path" -H "Authorization: Bearer $token" "$@"; echo; }
+First add an engineer, and enter a small network. The development database keeps earlier runs, so
+each run gives its network a new name.
+
+    api() { curl -s -H "Authorization: Bearer $token" "127.0.0.1:8080$1" "${@:2}"; }
     token=$ADMIN_TOKEN
-    id=$(api /accounts --json '{"name": "Thandi", "role": "engineer"}' | jq .id)
-    token=$(api /accounts/$id/token -X POST | jq -r .token)
+    account=$(api /accounts --json '{"name": "Thandi", "role": "engineer"}' | jq .id)
+    token=$(api /accounts/$account/token -X POST | jq -r .token)
+    gardens=/networks/gardens-$account
 
-    api /networks/gardens -X PUT --json '{
+    api $gardens -X PUT --json '{
       "reservoirs": ["molteno"],
       "junctions": ["a", "b"],
       "mains": [
@@ -48,65 +46,76 @@ In another shell with the same `ADMIN_TOKEN`, add an engineer, and enter a netwo
         {"id": "v3", "main": "mill", "at": "b"}],
       "customers": [
         {"id": "12-kloof", "kind": "household", "mains": ["kloof"]},
-        {"id": "clinic", "kind": "priority_site", "mains": ["mill"]}]}'
+        {"id": "clinic", "kind": "priority_site", "mains": ["mill"]}]}' | jq -c '{also_close}'
+    # {"also_close":[]}
 
-Then report a leak, report that one of its valves won't close, close the others, and finish:
+Report a leak in the main `kloof`. The two valves at its ends enclose it, and one household will be dry.
 
-    api /networks/gardens/repairs --json '{"main": "kloof"}'
-    # "closing_list":["v1","v2"],"affected":{"household_count":1,"households":["12-kloof"],"tanker_sites":[]}
+    repair=$(api $gardens/repairs --json '{"main": "kloof"}' | jq .id)
+    api $gardens/repairs/$repair | jq -c '{closing_list, households: .affected.households}'
+    # {"closing_list":["v1","v2"],"households":["12-kloof"]}
 
-    api /networks/gardens/valves/v2 -X PUT --json '{"condition": "stuck_open"}'
-    # "also_close":["v3"], and the outage now has "tanker_sites":["clinic"]
+The crew finds that `v2` won't close. The shutdown widens to `v3`, so the clinic now needs a tanker.
 
-    api /networks/gardens/valves/v1/position -X PUT --json '{"position": "closed"}'
-    api /networks/gardens/valves/v3/position -X PUT --json '{"position": "closed"}'
-    # "to_close":[],"safe_to_dig":true
+    api $gardens/valves/v2 -X PUT --json '{"condition": "stuck_open"}' |
+      jq -c '{also_close, tanker_sites: .outage.affected.tanker_sites}'
+    # {"also_close":["v3"],"tanker_sites":["clinic"]}
 
-    api /networks/gardens/repairs/1/finish --json '{"main": "kloof"}'
-    # "reopen":["v1","v3"],"to_open":["v1","v3"],"keep_closed":[]
+Close `v1` and `v3`, and it's safe to dig.
 
-    api /networks/gardens/valves/v1/position -X PUT --json '{"position": "open"}'
-    # "keep_closed":false, and the outage now has "to_open":["v3"], with nobody dry
+    turn() { api $gardens/valves/$1/position -X PUT --json "{\"position\": \"$2\"}"; }
+    turn v1 closed | jq -c '.outage.repairs[0] | {to_close, safe_to_dig}'
+    # {"to_close":["v3"],"safe_to_dig":false}
+    turn v3 closed | jq -c '.outage.repairs[0] | {to_close, safe_to_dig}'
+    # {"to_close":[],"safe_to_dig":true}
 
-## Routes
-The roles are `planner`, `crew`, `engineer` and `admin`, and each may do all that those before it
-may. A paged list takes `limit` and `after`, which is the last page's `next`.
+Finish the repair, and open both valves again. Nothing is left closed, and everyone has water.
 
-| Route | Role | What it does |
-|-|-|-|
-| `POST /accounts` | admin | Adds an account, with a `name` and a `role` |
-| `POST /accounts/:id/token` | admin | Issues its token, and ends its last one. It ignores an `Idempotency-Key`, so a retry issues another |
-| `PUT /networks/:name` | engineer | Enters or replaces a network. `also_close` has the valves that active repairs gained, and any of theirs that moved. `cannot_isolate` has the ids of those that no valves can isolate, whose crews need warning, and `unsafe` has the ids of all that aren't safe to dig |
-| `GET /networks`, `GET /networks/:name` | planner | Pages through the networks, or shows one |
-| `POST /networks/:name/repairs` | crew | Reports a leak in a `main`, and answers with its repair |
-| `POST /networks/:name/repairs/:id/finish` | crew | Finishes a repair, and answers with it. The body has to name the repair's `main`, to catch a mistyped number. Any other main gets 409 `wrong_main`, even if it's finished already |
-| `GET /networks/:name/repairs?status=` | planner | Pages through the repairs |
-| `GET /networks/:name/repairs/:id` | planner | Shows a repair as things are now |
-| `PUT /networks/:name/valves/:id` | crew | Reports a `condition`: `stuck_open`, `stuck_closed` or `working`. Answers with the `valve`, what to `also_close`, and the `outage` |
-| `PUT /networks/:name/valves/:id/position` | crew | Reports a `position`: `closed` or `open`. Answers with the `valve` and the `outage` |
-| `POST /networks/:name/valves/:id/position/undo` | crew | Takes back the last position that was sent for the valve. It has no body, and answers with the `valve` and the `outage` |
-| `GET /networks/:name/valves/:id` | planner | Shows a valve's `condition` and `position`, and whether to `keep_closed` |
-| `GET /networks/:name/outage` | planner | Shows the active repairs, the `closed_valves`, those `to_open`, and everyone who is dry |
-| `GET /healthz` | anyone | Says whether the server is ready |
+    api $gardens/repairs/$repair/finish --json '{"main": "kloof"}' | jq -c '{to_open}'
+    # {"to_open":["v1","v3"]}
+    turn v1 open | jq -c '.outage | {to_open}'
+    # {"to_open":["v3"]}
+    turn v3 open | jq -c '.outage | {closed_valves, affected}'
+    # {"closed_valves":[],"affected":{"household_count":0,"households":[],"tanker_sites":[]}}
+
+## For crews
+NOTES.md has the rules that must always hold, and the finer points that this page leaves out.
+
+### Repairing a leak
+Reporting a leak starts a *repair*, which is *active* until a crew finishes it. An active repair *holds*
+the valves that it needs closed. It's safe to dig when it's `enclosed` and all of those are `closed`.
 
 | A repair's `status` | What comes with it |
 |-|-|
-| `enclosed` | `closing_list`, what's left `to_close`, whether it's `safe_to_dig`, and who is `affected` |
-| `cannot_isolate` | The reservoirs that it's `fed_by`, the `stuck_valves` that it reaches, valves to `keep_closed`, those of them left `to_close`, a `safe_to_dig` of false, and who is `affected` |
-| `finished` | Its valves to `reopen`, those of them left `to_open`, and those to `keep_closed` |
+| `enclosed` | It has a `closing_list`, and says what's left `to_close`, whether it's `safe_to_dig`, and who is `affected`. |
+| `cannot_isolate` | No valves can keep the water out. It names the reservoirs that it's `fed_by`, the `stuck_valves` that it reaches, the valves to `keep_closed`, those of them left `to_close`, and who is `affected`. Its `safe_to_dig` is false. |
+| `finished` | It names its valves to `reopen`, those of them left `to_open`, and those to `keep_closed`. |
 
-**A write with an `Idempotency-Key` header can be retried for 24 hours.** If it succeeded, a retry
-changes nothing. If it was a position or an undo that got `stuck`, `in_use` or `nothing_to_undo`, a
-retry gets the same refusal and changes nothing. A new key is a new request. There are two limits:
+A repair's *nearest* valves are those that a new report of its leak would list. Once they're all
+`closed`, it *narrows*, by letting go of any others. One that can't be isolated never does.
 
-- **A key lasts 24 hours.** After that a retry is carried out as a new request, so don't send one.
-- Any other refused write is tried afresh, and may then succeed.
+A network's *outage* shows all of its shutdowns together. It counts a valve as closed if it's `closed`
+or `unknown`, or an active repair holds it. Its `to_open` has the working ones that no active repair
+holds.
+
+### Turning a valve
+A valve's *position* is `open`, `closed` or `unknown`, and a new valve is `open`.
 
 **Send `closed` just after closing a valve, and `open` just before opening one.** Open it only if
 the reply shows it as `open`, with `keep_closed` false. A retry changes nothing, so if its reply shows
 another position, send `open` again with a new key. Opening a valve that an active repair holds gets
 409 `in_use`. Otherwise, turning one that's stuck the other way gets 409 `stuck`.
 
+### Reporting a stuck valve
+A valve's *condition* is `working`, `stuck_open` or `stuck_closed`. One that's reported as stuck takes
+the position in which it stuck. One that's stuck open widens any shutdown that relied on it, so close
+whatever the reply's `also_close` names.
+
+If a valve that's stuck closed is reported as `working`, it's `unknown` until a crew sends its position.
+That's also how to take back a wrong `stuck_closed`. Reporting any other valve as `working` leaves its
+position alone.
+
+### Taking back a slip
 **If you sent a position for the wrong valve, undo it.** That gives the valve the position that it had
 before. It only corrects the record, so any crew may do it, even while a repair holds the valve. It
 goes back one step, and gets 409 `nothing_to_undo` if no position has been sent, or the last was taken
@@ -117,44 +126,92 @@ back already or was sent to a build that had no undo.
 - **Don't undo a position that was refused, or that the valve already had.** Those don't count as
   sent, so you'd take back an earlier one, which may be right. If you can't tell, ask whoever turned
   the valve last.
-- A repair that has narrowed doesn't get its other valves back, so they may still be opened. If the
-  reply shows that a repair is no longer safe to dig, warn its crew.
+- If the reply shows that a repair is no longer safe to dig, warn its crew.
 - A valve that has since stuck open stays `open`, and one that has since stuck closed doesn't go back
   to `open`, even if it's been mended. One that has since moved is `unknown` in place of `closed`.
 
-A new valve is `open`. One that's reported as stuck is where it stuck. If one that's stuck closed is
-reported as `working`, it's `unknown` until a crew sends its position, so that's also how to take back
-a wrong `stuck_closed`. Reporting any other valve as `working` leaves its position alone.
+## For engineers
+To change a network, enter the whole of it again. That *replacement* keeps its repairs, and the
+condition and position of each valve that keeps its id. Its reply says what crews have to be told:
 
-A repair is safe to dig when it's `enclosed` and all of its valves are `closed`. The outage counts a
-valve as closed if it's `closed` or `unknown`, or an active repair holds it. Its `to_open` has the
-working ones that no active repair holds.
+- `also_close` has the valves that active repairs gained, and any of theirs that moved.
+- `cannot_isolate` has the ids of the repairs that no valves can isolate, whose crews need warning.
+- `unsafe` has the ids of all the active repairs that aren't safe to dig.
 
-A repair's *nearest* valves are those that a new report of its leak would list. Once they're all
-`closed`, it *narrows*, by letting go of any others. One that can't be isolated never does.
+**A main can't be split or rerouted while it's being repaired,** since the service can't know which
+part has the leak. A replacement that changes either end of an active repair's main gets 409 `in_use`,
+even if the leak can't be isolated. Swapping `from` and `to` isn't a change.
+
+**A valve can't be left out while an active repair holds it,** and nor can that repair's main. Those
+get 409 `in_use` too. Any other valve may be left out, even a closed one.
 
 A valve has *moved* when a replacement keeps its id and changes its `main` or its `at`. The service
 can't know whether that's still the same real valve. So if an active repair has it on its
 `closing_list` or its `keep_closed`, it stays there, and `also_close` sends a crew to its new place.
-It also keeps its condition: a stuck valve's id, given to a different valve, takes the condition
-with it. Give a different valve a new id, or report it as `working`. A `closed` valve that moves
-becomes `unknown`, even if it's stuck.
-
-**Engineers: a main can't be split or rerouted while it's being repaired,** since the service can't know
-which part has the leak. A replacement that changes either end of an active repair's main gets 409
-`in_use`, even if the leak can't be isolated. Swapping `from` and `to` isn't a change.
-
-**Engineers: a valve that a replacement leaves out takes its position with it.** Any valve that no
-active repair holds may be left out, even a closed one. So a closed valve that's only renamed counts
-as `open`, and those behind it aren't named, until it's reported as closed again under its new id.
+A `closed` valve that moves becomes `unknown`, even if it's stuck. It keeps its condition, so a stuck
+valve's id, given to a different valve, takes the condition with it. Give a different valve a new id,
+or report it as `working`.
 
 A network can have 1,000 reservoirs, 50,000 junctions, 50,000 mains, 100,000 valves and 200,000
 customers, in up to 32 MiB of JSON, and 1,000 active repairs. At that size, on four cores, a report
 takes about a second and entering the network takes 4 to 8.
 
-A closing list has no largest size, and each repair keeps its own copy. With 25,000 valves around
-one zone, 250 leaks in it work, at 5 to 13 seconds a report. With 330, a leak's report or a
-replacement runs out of memory and gets 500, though it may have been saved.
+## Routes
+The roles are `planner`, `crew`, `engineer` and `admin`, and each may do all that those before it
+may. A paged list takes `limit` and `after`, which is the last page's `next`.
+
+| Route | Role | What it does |
+|-|-|-|
+| `POST /accounts` | admin | Adds an account, with a `name` and a `role` |
+| `POST /accounts/:id/token` | admin | Issues its token, and ends its last one. It ignores an `Idempotency-Key`, so a retry issues another |
+| `PUT /networks/:name` | engineer | Enters or replaces a network |
+| `GET /networks`, `GET /networks/:name` | planner | Pages through the networks, or shows one |
+| `POST /networks/:name/repairs` | crew | Reports a leak in a `main`, and answers with its repair |
+| `POST /networks/:name/repairs/:id/finish` | crew | Finishes a repair, and answers with it. The body has to name the repair's `main`, to catch a mistyped number. Any other main gets 409 `wrong_main`, even if it's finished already |
+| `GET /networks/:name/repairs?status=` | planner | Pages through the repairs |
+| `GET /networks/:name/repairs/:id` | planner | Shows a repair as things are now |
+| `PUT /networks/:name/valves/:id` | crew | Reports a `condition`. Answers with the `valve`, what to `also_close`, and the `outage` |
+| `PUT /networks/:name/valves/:id/position` | crew | Reports a `position`: `closed` or `open`. Answers with the `valve` and the `outage` |
+| `POST /networks/:name/valves/:id/position/undo` | crew | Takes back the last position that was sent for the valve. It has no body, and answers with the `valve` and the `outage` |
+| `GET /networks/:name/valves/:id` | planner | Shows a valve's `condition` and `position`, and whether to `keep_closed` |
+| `GET /networks/:name/outage` | planner | Shows the active repairs, the `closed_valves`, those `to_open`, and everyone who is dry |
+| `GET /healthz` | anyone | Says whether the server is ready |
+
+### Retries
+A write with an `Idempotency-Key` header can be retried for 24 hours. If it succeeded, a retry changes
+nothing. If it was a position or an undo that got `stuck`, `in_use` or `nothing_to_undo`, a retry gets
+the same refusal and changes nothing. Any other refused write is tried afresh, and may then succeed.
+A new key is a new request.
+
+## Limits
+- **A retry after 24 hours is carried out again,** so an old `closed` could count for a valve that has
+  since been opened. Don't send one. Look at how things stand, and send what's true now with a new key.
+- **A slip that narrows a repair frees its other valves for good.** An undo doesn't give them back, so
+  they may be opened while a nearer valve is still open. Get the crew out of the trench, and keep it
+  out until the repair's `to_close` is empty again.
+- **An undo also takes back another crew's later, true report of the same position,** since that report
+  changed nothing. Ask whether anyone has turned the valve since your slip. If they have, don't undo
+  it, and if you already have, send the true position again.
+- **A wrong `stuck_open` forgets that the valve was closed,** so those behind it may no longer be
+  named. Report it as `working`, and then send `closed` again. A valve that you can't open is
+  `stuck_closed`.
+- **Renaming a valve forgets its condition, as well as its position.** It counts as a new valve, which
+  is `working` and `open`, so those behind it may no longer be named. Look the valve up before you
+  rename it, and afterwards report its condition and its position under the new id.
+- **A `closed` that arrives after its valve has moved counts for the new place.** Check that the `main`
+  and `at` in the reply are where you closed it, and undo it if they aren't. Engineers can avoid this
+  by never giving a valve's id to another.
+- **A crew that's been cleared to open a valve can't be called back,** even if a new leak needs that
+  valve a moment later. Open a valve as soon as you're cleared, and if you're held up, send `open`
+  again with a new key. Before you dig, ask whether anyone is about to open one of your valves.
+- **A retry gets 409 `already_done` if its `also_close` is very long,** as with 30,000 UUIDs. The write
+  was done, and isn't done again. Read the outage, and close what each repair has left `to_close`.
+- **Past a request's memory limit, the outage, positions and undos fail too,** as well as reports and
+  replacements. A closing list has no largest size, since a real leak must never be refused for that,
+  and each repair keeps its own copy. With 25,000 valves around one zone, 250 leaks in it work, at 5 to
+  13 seconds a report. With 330, a read of the outage or of a repair gets 507, and those writes get
+  500, though they may have been saved. You can still look up a valve to see whether they were, and list
+  and finish repairs. So finish any that are done or are duplicates, and don't report one leak twice.
 
 ## What's proved
 The proofs are about the network as its engineer entered it, and src/water.stet says what an open
@@ -229,6 +286,7 @@ or a wrong undo, can also have the outage name the wrong people.
 code that joins the steps. So these are only tested:
 - A network, its repairs, and its valves' conditions, positions and undos load as they were saved.
   That includes that a loaded network is still valid, and a loaded list still isolates its leak.
+- A replacement loads the record of every valve that has been turned or has stuck.
 - A new leak is given its list. Updating the repairs saves the lists that the rules above call for,
   and passes the valves that they gained on to `also_close`.
 - A position, an undo or a report of a condition loads the right valve, and an undo saves just what
@@ -257,6 +315,7 @@ code that joins the steps. So these are only tested:
   transactions by hand, and with two that race, at each isolation level.
 - The rows that Postgres reads for a network are counted, after several mixes of earlier networks,
   and stay in proportion to its size. Several scripts need `psql`.
+- The example under "Try it" is run twice on one database, and has to print just what it shows.
 
 ## What's checked at run time
 On every commit, the database refuses:
@@ -269,11 +328,36 @@ On every commit, the database refuses:
 - to remove an active repair's main;
 - to leave a main without one of its nodes, or a valve without its main (9).
 
-If a network was broken before that last check was added, the server won't start, and says that the
-migration `check_saved_networks` was rejected. Postgres's log names the network. Enter it again with
-the build that you had before, and then start this one.
+## Running it for real
+To use your own database, set `DATABASE_URL`. `HOST`, `PORT` and `HOSTS` say where the server listens and
+what names it answers to. Several copies can share a database.
 
-**Editing the database by hand is unsupported,** and those checks don't catch every bad edit. If a
+`ADMIN_TOKEN` always signs in as account 1, and changing it doesn't end a token that was issued to that
+account. To end one, call `POST /accounts/1/token` with `ADMIN_TOKEN`, and throw the new token away.
+
+**Editing the database by hand is unsupported,** and its checks don't catch every bad edit. If a
 listed valve's row is deleted, for example, its repair still shows as `enclosed`, with the wrong
 people affected. Reports of leaks and valves on that network then get 500, until an engineer enters
 it again.
+
+### Upgrading
+The server upgrades its database as it starts. Stop every copy of an older build first.
+
+**If the older build's finish names no main,** have crews' clients send the main. That build could show
+an open valve as `closed`, after an undo, a wrong `stuck_closed` or a retry, and let a main be split
+under repair. The upgrade keeps each `closed` that it saved, so have crews check those valves, and the
+shutdown of any repair whose main was changed.
+
+**If it has no undo,** it won't start again once this one has, since it doesn't keep what an undo
+restores up to date.
+
+**If it has no valve positions,** the valves of active repairs start as `unknown` unless they're stuck
+closed, so crews have to report each as closed before it's safe to dig.
+
+**If it saved a network in which a main has lost a node, or a valve its main,** the server won't start,
+and says that the migration `check_saved_networks` was rejected. Postgres's log names the network.
+Enter it again with the build that you had before, and then start this one.
+
+## Working on it
+`stet prove` proves the claims, and `stet test --scripts` runs the tests. The tests that run the whole
+server are in src/scenes/, with a file for each subject, and the scripts are in test/.
