@@ -12,7 +12,8 @@ data Part<T> { network_id: Int, part: T }
 
 Part<T: Row> is Row
 
-// `earlier` is the valves that the network has had until now.
+// `earlier` is the valves that the network has had until now. `operations` is only here so that
+// each caller has to prove that the layout fits the active repairs.
 pub fn replace(
   edit tx: Tx,
   locked: Locked,
@@ -21,6 +22,15 @@ pub fn replace(
   earlier: [Valve],
 ) {
   proved require layout.is_valid(), operations.fits(layout)
+
+  // The records are those of this network, as its transaction has them.
+  claim before tracking.carried_over(records, were, later) {
+    any tracking_rows.load_touched(_, network) returned loaded {
+      network.id == locked.network.id and identical(records, loaded)
+    }
+      and were == earlier
+      and later == layout.valves
+  }
 
   records = tracking_rows.load_touched(edit tx, locked.network)
   tx.execute("delete from {locked.customers()}")
