@@ -47,6 +47,15 @@ pub spec fn Operations.is_held_by_another(self, valve: Text, besides: Int) -> Bo
   any repair in @active { repair.id != besides and repair.valves.has(valve) }
 }
 
+fn Operations.held_valves(self) -> Set<Text> {
+  claim every valve: Text { result.has(valve) == @is_held(valve) }
+
+  var held = Set<Text>()
+  for repair in @active { held.add_all(repair.valves) }
+
+  held
+}
+
 // The valves that can hold water back. One that's stuck closed does.
 pub fn Operations.closable(self, valves: [Valve]) -> Set<Text> {
   claim every id: Text {
@@ -213,9 +222,7 @@ pub spec fn Operations.has_moved(self, earlier: [Valve], later: [Valve], id: Tex
 pub fn Operations.valves_moved(self, earlier: [Valve], later: [Valve]) -> Set<Text> {
   claim every id: Text { result.has(id) == @has_moved(earlier, later, id) }
 
-  var held = Set<Text>()
-  for repair in @active { held.add_all(repair.valves) }
-
+  held = @held_valves()
   were = Set.of(earlier.filter(valve => held.has(valve.id)))
   Set.of(later.filter(valve => held.has(valve.id) and not were.has(valve)).map(valve => valve.id))
 }
